@@ -1,0 +1,15 @@
+import ./parts { Part }
+import ./phrase { notes }
+
+test "every card gives each player something to do, and time to do it" (card: Card, part: Part) {
+  asked = notes(card.example(:natural), part)
+  expect asked.size >= 2
+  expect asked.all(note => (note.to - note.from) * tick_ms >= 300)
+}
+
+test "a slow example is half as long again" (card: Card) {
+  expect card.example(:slow).size * 2 == card.example(:natural).size * 3
+}
+
+expect Card.sigh.example(:natural).size == 132
+expect Card.sigh.next() == :question and Card.sneeze.next() == :sigh

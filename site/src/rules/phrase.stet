@@ -1,0 +1,28 @@
+// Singing that's written down, whether it's a card's example or what the players did.
+import ./parts { Level, Part, Pose, Step, rest, still }
+
+// Time is counted in ticks of this length.
+pub const tick_ms = 20
+
+// A phrase has one pose for each tick.
+pub type Phrase = List<Pose>
+
+// The singer is still before a phrase and after it.
+pub fn pose_at(phrase: [Pose], tick: Int) -> Pose { phrase.get(tick) else still }
+
+pub fn level_at(phrase: [Pose], part: Part, tick: Int) -> Level { pose_at(phrase, tick).of(part) }
+
+// One key that's held from the tick `from` until just before `to`.
+pub data Note { step: Step, from: Int, to: Int }
+
+pub fn notes(phrase: [Pose], part: Part) -> List<Note> {
+  var found = List<Note>(), from = 0
+  for tick, pose in phrase {
+    level = pose.of(part)
+    if level_at(phrase, part, tick + 1) == level { continue }
+    if level != rest { found.push(Note { step: level, from, to: tick + 1 }) }
+    from = tick + 1
+  }
+
+  found
+}
