@@ -1,0 +1,62 @@
+// Lining a take up against its example.
+//
+// Only two things are forgiven, which are when the singing starts and how fast it goes. A freer
+// alignment would bend to meet each late key, and hide the very thing that the ribbons should show.
+import ./moves { Cue, cues }
+import ./parts { Part, Pose }
+import ./take { run_up, slowest }
+
+// How long the take lasts, as a percentage of the example.
+pub type Stretch = Int where 50 <= it <= 100 * slowest
+
+// `start` is the tick of the take at which the example begins.
+pub data Alignment { start: Int, stretch: Stretch }
+
+// This is how a take lines up if it follows the count-in and keeps the example's pace.
+pub const as_counted = Alignment { start: run_up, stretch: 100 }
+
+// The tick of the take that goes with a tick of the example.
+pub fn Alignment.take_tick(self, tick: Int) -> Int { @start + (tick * @stretch).floor_div(100) }
+
+// Where a tick of the take falls on the example's timeline, in hundredths of a tick.
+pub fn Alignment.place(self, tick: Int) -> Int { ((tick - @start) * 10_000).floor_div(@stretch) }
+
+pub proof fn never_runs_backward(alignment: Alignment, earlier: Int, later: Int) {
+  require earlier < later
+  claim alignment.take_tick(earlier) <= alignment.take_tick(later)
+  claim alignment.place(earlier) < alignment.place(later)
+}
+
+// Finds the one alignment that suits the three parts best.
+pub fn align(example: [Pose], sung: [Pose]) -> Alignment {
+  voters = Part.all.map(part => cues(example, sung, part))
+  var best = as_counted, least = misfit(as_counted, voters)
+  for stretch in 50..=100 * slowest by 2 {
+    for start in 0..sung.size {
+      candidate = Alignment { start, stretch }
+      cost = misfit(candidate, voters)
+      if cost < least { (best, least) = (candidate, cost) }
+    }
+  }
+
+  best
+}
+
+// Each part has one vote, however many cues it has, so two players who agree outvote a busy third.
+// A change of pace has a small cost too, or it would be used to hide part of one player's lag.
+fn misfit(alignment: Alignment, voters: [List<Cue>]) -> Int {
+  votes = voters.sum(part => part.sum(cue => cue_misfit(alignment, cue)) / max(1, part.size))
+  votes + (alignment.stretch - 100).abs() * 1000
+}
+
+// A move that's more than this many ticks from its cue counts the same as one that's missing.
+pub const reach = 25
+
+// The cost grows almost in step with the distance, which makes the fit follow the middle player
+// rather than the average. The small square settles it halfway when just two are playing.
+fn cue_misfit(alignment: Alignment, cue: Cue) -> Int {
+  due = alignment.take_tick(cue.asked.tick)
+  var distance = reach
+  for tick in cue.made { distance = min(distance, (tick - due).abs()) }
+  distance * 10_000 + distance * distance * 50
+}

@@ -1,0 +1,28 @@
+// The moments at which a key goes down or comes up. Timing is judged by these.
+import ./parts { Part, Pose, Step, rest }
+import ./phrase { level_at, notes }
+
+pub type Gesture = press(Step) | release(Step)
+
+pub data Move { gesture: Gesture, tick: Int }
+
+// A move that the example asks for, and the ticks of the take at which the player made one like it.
+pub data Cue { asked: Move, made: List<Int> }
+
+fn moves(phrase: [Pose], part: Part) -> List<Move> {
+  notes(phrase, part).flat_map(note => [
+    Move { gesture: :press(note.step), tick: note.from },
+    Move { gesture: :release(note.step), tick: note.to },
+  ])
+}
+
+// Changing from one key to another is a single cue, so a release only counts if a rest follows it.
+pub fn cues(example: [Pose], sung: [Pose], part: Part) -> List<Cue> {
+  played = moves(sung, part)
+  moves(example, part)
+    .filter(move => move.gesture is :press(_) or level_at(example, part, move.tick) == rest)
+    .map(asked => Cue {
+      asked,
+      made: played.filter(move => move.gesture == asked.gesture).map(move => move.tick),
+    })
+}
