@@ -6,22 +6,23 @@ import ./take { Take, run_up }
 pub const three_people: Cast = Trio { breath: :person, pitch: :person, mouth: :person }
 pub const on_time: Trio<Int> = Trio { breath: 0, pitch: 0, mouth: 0 }
 
-// Sings `phrase` from the end of the run-up, and then lets go until the take is over.
+// Sings `phrase` from the start of the run-up, and then lets go until the take is over.
 pub fn sing(example: Phrase, phrase: Phrase, cast: Cast = three_people) -> Take {
   var attempt = Take(example, cast)
   while not attempt.is_over() {
-    attempt.record_until(attempt.sung.size + 1, pose_at(phrase, attempt.sung.size - run_up))
+    attempt.record_until(attempt.sung.size + 1, pose_at(phrase, attempt.sung.size))
   }
 
   attempt
 }
 
-// Copies `example` so that it takes `stretch` percent as long, with each part late by some ticks.
+// Waits out the run-up, and copies `example` so that it takes `stretch` percent as long, with each
+// part late by some ticks.
 pub fn imitate(example: Phrase, late: Trio<Int> = on_time, stretch: Int = 100) -> Phrase {
   List.filled_by(
-    example.size * 3,
+    run_up + example.size * 3,
     tick => trio(
-      part => level_at(example, part, ((tick - late.of(part)) * 100).floor_div(stretch))
+      part => level_at(example, part, ((tick - run_up - late.of(part)) * 100).floor_div(stretch))
     ),
   )
 }

@@ -15,7 +15,7 @@ test "the page sings its own seat after the run-up, whatever keys are held" {
 }
 
 test "a take ends 0.8 seconds after the last key is let go" {
-  expect sing(sigh, sigh).sung.size == 30 + 132 + 40
+  expect sing(sigh, imitate(sigh)).sung.size == 30 + 132 + 40
   expect sing(sigh, imitate(sigh, stretch: 200)).sung.size == 30 + 264 + 40
 }
 

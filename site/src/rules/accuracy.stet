@@ -1,0 +1,40 @@
+// How closely one part of a take follows its example.
+import ./alignment { Alignment }
+import ./parts { Part, Pose, rest }
+import ./phrase { level_at }
+import ./timing { grace }
+
+pub type Percent = Int where 0 <= it <= 100
+
+// A rest where one is allowed is neither a hit nor a miss, so that doing nothing earns nothing.
+type Mark = hit | miss | quiet
+
+// This is the share of hits among the hits and misses, over the whole of both phrases.
+pub fn accuracy(example: [Pose], sung: [Pose], part: Part, alignment: Alignment) -> Percent {
+  claim if sung.all(pose => pose.of(part) == rest) { result == 0 }
+
+  first = min(0, alignment.place(0) / 100)
+  last = max(example.size, alignment.place(sung.size) / 100)
+  var hits: Size = 0, misses: Size = 0
+  for tick in first..last {
+    match mark(example, part, tick, level_at(sung, part, alignment.take_tick(tick))) {
+      :hit => hits += 1
+      :miss => misses += 1
+      :quiet => {}
+    }
+  }
+
+  if hits == 0 { 0 } else { 100 * hits / (hits + misses) }
+}
+
+// No note is shorter than this window, so its two ends show all that's asked for within it. Around
+// a change, either key will do, and so will a gap between them.
+fn mark(example: [Pose], part: Part, tick: Int, held: Int) -> Mark {
+  before = level_at(example, part, tick - grace)
+  after = level_at(example, part, tick + grace)
+  if held != rest {
+    return if held == before or held == after { :hit } else { :miss }
+  }
+
+  if before == after and before != rest { :miss } else { :quiet }
+}

@@ -1,0 +1,59 @@
+// Who led and who lagged.
+import ./alignment { Alignment, reach }
+import ./moves { Cue, Move }
+import ./phrase { tick_ms }
+
+// Nobody hears a slip of this many ticks, so it costs nothing.
+pub const grace = 3
+
+// How a player met one cue. `late_ms` is negative if they were early.
+pub data Answer { asked: Move, tick: Int, late_ms: Int }
+
+pub fn Answer.is_on_time(self) -> Bool { @late_ms.abs() <= grace * tick_ms }
+
+// Leaves out the cues that were missed.
+pub fn answers(cues: [Cue], alignment: Alignment) -> List<Answer> {
+  cues.filter_map(cue => {
+    tick = try answering_tick(cue, cues, alignment)
+    Answer {
+      asked: cue.asked,
+      tick,
+      late_ms: (tick - alignment.take_tick(cue.asked.tick)) * tick_ms,
+    }
+  })
+}
+
+// If the player made this gesture as often as it was asked for, the two lists are paired in order.
+// Otherwise a cue and a move have to be each other's nearest, so that no move is counted twice.
+fn answering_tick(cue: Cue, cues: [Cue], alignment: Alignment) -> Int? {
+  due = alignment.take_tick(cue.asked.tick)
+  all_due = cues
+    .filter(other => other.asked.gesture == cue.asked.gesture)
+    .map(other => alignment.take_tick(other.asked.tick))
+  if all_due.size == cue.made.size { return cue.made[try all_due.find(due)] }
+
+  tick = try nearest(cue.made, due)
+  if (tick - due).abs() <= reach and nearest(all_due, tick) == due { tick } else { none }
+}
+
+fn nearest(ticks: [Int], target: Int) -> Int? { ticks.min_by(tick => (tick - target).abs()) }
+
+// A part's timing over a whole take. `uneven` is early in some places and late in others.
+pub type Timing = unanswered | on_time | led(ms: Int) | lagged(ms: Int) | uneven
+
+pub fn timing(given: [Answer]) -> Timing {
+  // Nobody is blamed for something that they never did.
+  claim if result is :led(_) { given.any(answer => answer.late_ms < 0) }
+  claim if result is :lagged(_) { given.any(answer => answer.late_ms > 0) }
+
+  if given.is_empty() { return :unanswered }
+  allowed_ms = grace * tick_ms
+  mean_ms = given.sum(answer => answer.late_ms) / given.size
+  if mean_ms < -allowed_ms { return :led(-mean_ms) }
+  if mean_ms > allowed_ms { return :lagged(mean_ms) }
+  if given.sum(answer => answer.late_ms.abs()) / given.size > allowed_ms {
+    :uneven
+  } else {
+    :on_time
+  }
+}

@@ -1,0 +1,64 @@
+// The judgment of a finished take.
+import ./accuracy { Percent, accuracy }
+import ./alignment { Alignment, align }
+import ./moves { cues }
+import ./parts { Part, Player, Trio, trio }
+import ./take { Take }
+import ./timing { Answer, answers }
+
+// A part that earns this many points earns a star.
+pub const star_points = 85
+
+pub data Ribbon { points: Percent, answers: List<Answer> }
+
+pub type Verdict {
+  pub readonly attempt: Take,
+  pub readonly alignment: Alignment,
+  pub readonly ribbons: Trio<Ribbon>,
+}
+  // All three ribbons are judged with the same alignment.
+  claim every part: Part { @ribbons.of(part) == ribbon(@attempt, part, @alignment) }
+  // A part that the page played earns no points.
+  claim every part: Part {
+    @attempt.cast.of(part) == :person or @ribbons.of(part).points == 0
+  }
+
+pub fn Verdict.new(attempt: Take) -> Verdict {
+  claim result.attempt == attempt
+
+  alignment = align(attempt.example, attempt.sung)
+  Verdict { attempt, alignment, ribbons: trio(part => ribbon(attempt, part, alignment)) }
+}
+
+fn ribbon(attempt: Take, part: Part, alignment: Alignment) -> Ribbon {
+  Ribbon {
+    points: match attempt.cast.of(part) {
+      :person => accuracy(attempt.example, attempt.sung, part, alignment)
+      :page => 0
+    },
+    answers: answers(cues(attempt.example, attempt.sung, part), alignment),
+  }
+}
+
+pub fn Verdict.points(self, part: Part) -> Percent { @ribbons.of(part).points }
+
+// The parts that people played.
+pub fn Verdict.people(self) -> List<Part> {
+  Part.all.filter(part => @attempt.cast.of(part) == Player.person)
+}
+
+pub fn Verdict.total(self) -> Int {
+  // The total is what the people earned, so the page can't carry a team.
+  claim result == @people().sum(part => @points(part))
+
+  @points(:breath) + @points(:pitch) + @points(:mouth)
+}
+
+// The singer comes alive when all three parts earn a star in the same take.
+pub fn Verdict.is_alive(self) -> Bool {
+  claim if result {
+    every part: Part { @attempt.cast.of(part) == :person }
+  }
+
+  Part.all.all(part => @points(part) >= star_points)
+}
