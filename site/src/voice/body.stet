@@ -1,0 +1,44 @@
+// The singer's body, which glides after the keys. It's both heard and drawn.
+import ../rules/parts { Pose, rest }
+
+// Breath moves only `air`, Pitch only `tone` and `height`, and Mouth only `jaw` and `smile`. Each
+// runs from 0 to 1.
+pub data Body {
+  air: F64 = 0.0,
+  // How firmly the vocal cords are drawn together. Without that, breath is only a whisper.
+  tone: F64 = 0.0,
+  height: F64 = 0.5,
+  jaw: F64 = 0.0,
+  smile: F64 = 0.5,
+  // This swells while all three parts are in, and brings vibrato and a blush.
+  life: F64 = 0.0,
+}
+
+const air_levels = [0.0, 0.4, 0.7, 1.0]
+
+// The jaw and the smile for mm, oo, ah and ee.
+const mouth_shapes = [(0.0, 0.5), (0.35, 0.0), (1.0, 0.5), (0.35, 1.0)]
+
+pub fn Body.follow(edit self, pose: Pose, seconds: F64) {
+  @air = glide(@air, air_levels[pose.breath], seconds / 0.07)
+
+  has_pitch = pose.pitch != rest
+  if has_pitch {
+    // A voice slides between notes, but comes in nearly on the note after a rest.
+    @height = glide(@height, F64(pose.pitch - 1) / 2.0, seconds / (0.01 + 0.17 * @tone))
+  }
+
+  @tone = glide(@tone, if has_pitch { 1.0 } else { 0.0 }, seconds / 0.07)
+
+  (jaw, smile) = mouth_shapes[pose.mouth]
+  @jaw = glide(@jaw, jaw, seconds / 0.09)
+  @smile = glide(@smile, smile, seconds / 0.09)
+
+  is_whole = pose.breath != rest and has_pitch and pose.mouth != rest
+  @life = glide(@life, if is_whole { 1.0 } else { 0.0 }, seconds / 0.25)
+}
+
+// It lands exactly in the end, so that a body at rest is silent and needn't be drawn again.
+fn glide(from: F64, to: F64, time_constants: F64) -> F64 {
+  if (to - from).abs() < 0.001 { to } else { to + (from - to) * (-time_constants).exp() }
+}
