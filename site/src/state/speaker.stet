@@ -1,0 +1,48 @@
+// Plays the singer's voice, on the browser's audio thread.
+import browser
+import sound
+import ../rules/parts { Pose, still }
+import ../voice/synth { Synth }
+import ./stage
+
+pub var is_muted = false
+pub var is_unavailable = false
+
+var audio: AudioContext? = none
+
+live audible_pose: Pose = if @is_muted { still } else { stage.pose }
+
+pub fn toggle_mute() { @is_muted = not @is_muted }
+
+// A browser allows sound only after a key press, a click or a finger that lifts, so each calls
+// this.
+pub action wake() {
+  overlap if running
+
+  if not window.supports("AudioContext") {
+    @is_unavailable = true
+    return
+  }
+
+  if @audio is none { @audio = AudioContext(latency_hint: :interactive) }
+  context = @audio else return
+  await context.resume() catch _ { @is_unavailable = true }
+}
+
+task sing {
+  run while @audio is not none
+
+  context = @audio else return
+  rate = context.sample_rate
+  var (node, synth) = await sound.keep(context, () => Synth(rate), Synth.fill) else {
+    @is_unavailable = true
+    return
+  }
+
+  node.connect(context.destination)
+  loop {
+    pose = @audible_pose
+    await synth.run((edit it) => it.set_pose(pose))
+    await until @audible_pose != pose
+  }
+}

@@ -1,0 +1,40 @@
+.seats { display: grid; grid-template-columns: repeat(3, minmax(0, 1fr)); gap: var(--gutter) }
+
+.seat {
+  display: flex;
+  flex-wrap: wrap;
+  align-items: center;
+  justify-content: space-between;
+  gap: 0.6rem 1rem;
+  padding: 0.85rem 1.1rem 1rem;
+  border-top: 4px solid var(--part);
+  border-radius: 14px;
+  background: color-mix(in oklab, var(--part) 11%, var(--night));
+}
+
+h2 { margin: 0; color: var(--part); font-size: 1.4rem }
+
+.keys { display: flex; flex: 1 1 11rem; justify-content: end; gap: 0.45rem }
+
+.keycap {
+  display: grid;
+  flex: 0 1 4rem;
+  place-content: center;
+  gap: 0;
+  min-width: 0;
+  height: 3.9rem;
+  padding: 0;
+  overflow: hidden;
+  border-radius: 11px;
+  background: var(--paper);
+  box-shadow: 0 5px 0 var(--part-dark);
+  color: var(--ink);
+  line-height: 1.2;
+  text-align: center;
+  touch-action: none;
+  user-select: none;
+  transition: translate 50ms, box-shadow 50ms, background 50ms;
+}
+.keycap b { font-size: 1.3rem }
+.keycap span { font-size: 0.82rem }
+.keycap[aria-pressed="true"] { translate: 0 4px; background: var(--part); box-shadow: 0 1px 0 var(--part-dark), 0 0 22px var(--part) }

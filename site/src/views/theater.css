@@ -1,0 +1,55 @@
+.theater {
+  position: relative;
+  margin: 0;
+  min-height: 18rem;
+  overflow: hidden;
+  border-radius: 18px;
+  background: #35193f;
+  box-shadow: 0 0 0 1px #ffffff14, 0 14px 40px #0006;
+}
+
+svg { position: absolute; inset: 0; width: 100%; height: calc(100% - 1.5rem); overflow: visible }
+.floor { fill: #5b3328 }
+
+.curtain {
+  position: absolute;
+  inset-block: 0 2.4rem;
+  width: 13%;
+  background: repeating-linear-gradient(90deg, #7d1533 0, #b32a4c 9px, #7d1533 18px);
+  border-radius: 0 0 70% 0 / 0 0 75% 0;
+  box-shadow: 4px 0 16px #0007;
+}
+.curtain.left { left: 0 }
+.curtain.right { right: 0; scale: -1 1 }
+
+.valance {
+  position: absolute;
+  inset: 0 0 auto;
+  height: 34px;
+  background: radial-gradient(50% 100% at 50% 0, #a32445 86%, #e6b450 88% 97%, #0000 100%) 0 0 / 20% 100%;
+  filter: drop-shadow(0 4px 5px #0007);
+}
+
+figcaption {
+  position: absolute;
+  inset: auto 0 0;
+  margin: 0;
+  border-top: 3px solid #8a5233;
+  background: #2a1526;
+  color: var(--paper);
+  font: italic 1.05rem / 2.3rem var(--font-heading);
+  text-align: center;
+}
+
+.song { fill: var(--paper) }
+.drift { animation: drift 1.6s linear infinite }
+
+@keyframes drift {
+  from { transform: scale(0.5); opacity: 0 }
+  25% { opacity: 1 }
+  to { transform: translate(76px, -110px) scale(1.2); opacity: 0 }
+}
+
+@media (prefers-reduced-motion: reduce) {
+  .song { display: none }
+}
