@@ -2,6 +2,8 @@
 import ./state/controls
 import ./state/speaker
 import ./state/stage
+import ./views/cue_card { CueCard }
+import ./views/deck { Deck }
 import ./views/seats { Seats }
 import ./views/theater { Theater }
 
@@ -9,6 +11,7 @@ fn key_down(event: KeyEvent) {
   // These are the browser's shortcuts.
   if event.ctrl or event.meta or event.alt { return }
   speaker.wake()
+  if event.key == "Escape" { return stage.stop() }
   control = controls.keymap.control_for(event.code) else return
   event.prevent_default()
   if not event.repeat { stage.press(control) }
@@ -26,8 +29,9 @@ view Page() {
     on.pointerdown={if not event.touch { speaker.wake() }}
     on.pointerup={speaker.wake()}
   >
-    <header><h1>"Three Players, " <em>"One Sigh"</em></h1></header>
+    <header><h1>"Three Players, " <em>"One Sigh"</em></h1><Deck/></header>
     <Theater/>
+    <CueCard/>
     <Seats/>
     if speaker.is_unavailable {
       <p class="alert warning" role="alert">

@@ -1,10 +1,7 @@
-import test_tabs { BrowserTab, css, open_tab, role, wait }
+import test_tabs { css, open_tab, wait }
+import ./helpers { heard, lit_keys }
 
 with test_tabs
-
-fn heard(tab: BrowserTab) -> Text { tab.texts(css("figcaption")).join("") }
-
-fn lit_keys(tab: BrowserTab) -> List<Text> { tab.texts(css(".keycap[aria-pressed=true] span")) }
 
 test "the voice fills out as each player joins in" {
   tab = open_tab("/")
@@ -47,5 +44,40 @@ test "leaving the tab lets go of every key" {
   tab.key_down("f")
   tab.hide()
   tab.show()
+  expect heard(tab) == "Not a sound"
+}
+
+test "the puppet demonstrates the card, and the keys light up with it" {
+  tab = open_tab("/")
+  tab.click("Listen")
+  wait(700ms)
+  expect lit_keys(tab) == ["big", "high", "ah"]
+  wait(720ms)
+  expect lit_keys(tab) == ["full", "mid", "ah"]
+  wait(1400ms)
+  expect heard(tab) == "A whispered “oo”" and tab.count(css(".pen")) == 1
+  wait(400ms)
+  expect heard(tab) == "Not a sound" and tab.count(css(".pen")) == 0
+}
+
+test "the ribbons show the card's notes, with their keys" {
+  tab = open_tab("/")
+  tab.click("Gasp")
+  expect tab.texts(css(".breath .bar")) == ["F big", "D full", "F big"]
+  expect tab.texts(css(".pitch .bar")) == ["J mid", "K high"]
+  expect tab.texts(css(".mouth .bar")) == ["↓ ah", "← oo"]
+
+  // The sheet is 30 + 108 + 14 ticks wide, and this note is from tick 48 to 72 of the example.
+  expect tab.attribute(css(".bar", text: "J mid"), "style")
+    == "left: 51.32%; right: 32.89%; top: 50%;"
+}
+
+test "a slow demonstration lasts longer, and Escape stops it" {
+  tab = open_tab("/")
+  tab.click("Slowly")
+  tab.click("Listen")
+  wait(1420ms)
+  expect lit_keys(tab) == ["big", "high", "ah"]
+  tab.press("escape")
   expect heard(tab) == "Not a sound"
 }

@@ -1,0 +1,30 @@
+// The card that's being played: what it asks for, its ribbons, and the buttons that run a round.
+import icons { Icon }
+import ../state/stage
+import ./sheet { Sheet }
+
+pub view CueCard() {
+  <section class="cue-card light" aria-label="The card">
+    <header>
+      <hgroup>
+        <h2>{stage.card.title} <q>{stage.card.sound}</q></h2>
+        <p>{stage.card.scene}</p>
+      </hgroup>
+      <label>
+        <input
+          type="checkbox"
+          role="switch"
+          checked={stage.tempo == :slow}
+          on.change={stage.set_slow(checked)}
+        />
+        "Slowly"
+      </label>
+    </header>
+    <Sheet/>
+    <footer>
+      <div class="buttons">
+        <button on.click={stage.demonstrate()}><Icon name={icons.ear}/>"Listen"</button>
+      </div>
+    </footer>
+  </section>
+}

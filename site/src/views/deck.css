@@ -1,0 +1,17 @@
+.deck { display: flex; flex: 1; justify-content: end; gap: 0.35rem }
+
+button {
+  display: grid;
+  flex: none;
+  justify-items: center;
+  gap: 0;
+  width: auto;
+  min-width: 3.9rem;
+  padding: 0.35rem 0.55rem;
+  border-radius: 8px;
+  background: #ffffff12;
+  font: 0.95rem / 1.2 var(--font-heading);
+  transition: rotate 150ms, background 150ms;
+}
+button:hover { background: #ffffff28 }
+button[aria-pressed="true"] { rotate: -3deg; background: var(--paper); color: var(--ink) }
