@@ -1,11 +1,13 @@
 // Three Players, One Sigh. This lays out the page, and hears the keyboard.
 import ./state/controls
-import ./state/speaker
+import ./state/speaker { Loudspeaker }
 import ./state/stage
 import ./views/cue_card { CueCard }
 import ./views/deck { Deck }
 import ./views/seats { Seats }
 import ./views/theater { Theater }
+
+with Loudspeaker = speaker.WebAudio {}
 
 fn key_down(event: KeyEvent) {
   // These are the browser's shortcuts.
@@ -14,11 +16,19 @@ fn key_down(event: KeyEvent) {
   if event.key == "Escape" { return stage.stop() }
   control = controls.keymap.control_for(event.code) else return
   event.prevent_default()
-  if not event.repeat { stage.press(control) }
+  if not event.repeat { stage.press(control, event.time_stamp) }
 }
 
 fn key_up(event: KeyEvent) {
-  if controls.keymap.control_for(event.code) is some(control) { stage.release(control) }
+  if controls.keymap.control_for(event.code) is some(control) {
+    stage.release(control, event.time_stamp)
+  }
+}
+
+// A click leaves the focus on the main button, so that Space always starts the next take. Someone
+// who's getting around by the keyboard keeps their place.
+fn refocus(event: PointerEvent) {
+  if event.click_count > 0 { Window.focus("sing") }
 }
 
 view Page() {
@@ -27,6 +37,7 @@ view Page() {
     on.keydown={key_down(event)}
     on.keyup={key_up(event)}
     on.pointerdown={if not event.touch { speaker.wake() }}
+    on.click={refocus(event)}
     on.pointerup={speaker.wake()}
   >
     <header><h1>"Three Players, " <em>"One Sigh"</em></h1><Deck/></header>

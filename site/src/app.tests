@@ -1,7 +1,10 @@
 import test_tabs { css, open_tab, wait }
-import ./helpers { heard, lit_keys }
+import ./helpers {
+  Unplugged, heard, lit_keys, perform, scores, shifted, sigh_breath, sigh_mouth, sigh_pitch, status,
+  whole_sigh,
+}
 
-with test_tabs
+with test_tabs, Loudspeaker = Unplugged {}
 
 test "the voice fills out as each player joins in" {
   tab = open_tab("/")
@@ -80,4 +83,79 @@ test "a slow demonstration lasts longer, and Escape stops it" {
   expect lit_keys(tab) == ["big", "high", "ah"]
   tab.press("escape")
   expect heard(tab) == "Not a sound"
+}
+
+test "three people who sing the sigh together bring the puppet to life" {
+  tab = open_tab("/")
+  perform(tab, whole_sigh)
+  expect status(tab) == "It's alive! 300 of 300 points."
+  expect scores(tab)
+    == ["Breath 100 of 100 On time", "Pitch 100 of 100 On time", "Mouth 100 of 100 On time"]
+  expect tab.count(css(".mark.met")) == 11 and tab.count(css(".starred")) == 3
+}
+
+test "the ribbons show who led and who lagged" {
+  tab = open_tab("/")
+  perform(tab, shifted(sigh_breath, -160) + sigh_pitch + shifted(sigh_mouth, 240))
+  expect status(tab) == "Nearly breathing. 265 of 300 points. Breath led. Mouth lagged."
+  expect scores(tab) == [
+    "Breath 85 of 100 Led by 160 ms",
+    "Pitch 100 of 100 On time",
+    "Mouth 80 of 100 Lagged by 240 ms",
+  ]
+  expect tab.texts(css(".breath .mark.early")) == List.filled(4, "160 early")
+  expect tab.texts(css(".mouth .mark.late")) == List.filled(3, "240 late")
+
+  // The sheet is 30 + 144 + 14 ticks wide, and Mouth changed keys at ticks 12, 84 and 144.
+  expect tab.attribute(css(".mouth .ink"), "d")
+    == "M 22.34 50 H 59.44 C 60.64 50 60.64 83 61.84 83 H 92.55"
+  expect tab.attribute(css(".mouth .mark:first-child"), "style") == "left: 15.96%; width: 6.38%;"
+}
+
+test "a slower sigh is lined up, and loses nothing" {
+  tab = open_tab("/")
+  perform(tab, whole_sigh.map(((key, from, to)) => (key, from * 3 / 2, to * 3 / 2)))
+  expect status(tab) == "It's alive! 300 of 300 points. You took 50% longer, which is fine."
+  expect tab.attribute(css(".mouth .ink"), "d")
+    == "M 17.05 50 H 56.75 C 57.95 50 57.95 83 59.15 83 H 92.05"
+}
+
+test "Space counts in from three, even after a click elsewhere, and silence earns nothing" {
+  tab = open_tab("/")
+  tab.click("Listen")
+  tab.press("space")
+  for count in ["3", "2", "1"] {
+    wait(100ms)
+    expect tab.texts(css(".count")) == [count]
+    wait(500ms)
+  }
+
+  wait(100ms)
+  expect tab.count(css(".count")) == 0 and status(tab).starts_with("Sing!")
+  wait(4s)
+  expect status(tab) == "Not a peep! 0 of 300 points."
+  expect scores(tab)[0] == "Breath 0 of 100 Missed every cue"
+}
+
+test "a take that's interrupted isn't judged" {
+  tab = open_tab("/")
+  tab.click("Your turn")
+  wait(2s)
+  tab.key_down("f")
+  wait(300ms)
+  match each("escape", "card", "tempo", "listen", "leave") {
+    "escape" => tab.press("escape")
+    "card" => tab.click("Wow")
+    "tempo" => tab.click("Slowly")
+    "listen" => tab.click("Listen")
+    else => {
+      tab.hide()
+      tab.show()
+    }
+  }
+
+  tab.key_up("f")
+  wait(4s)
+  expect status(tab).starts_with("One voice") and scores(tab) == ["Breath", "Pitch", "Mouth"]
+  expect tab.attribute(css(".breath .ink"), "d") == ""
 }

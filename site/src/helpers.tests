@@ -1,6 +1,46 @@
 // Ways for the page tests to play the page and read it back.
-import test_tabs { BrowserTab, css }
+import test_tabs { BrowserTab, becomes_true, css, wait }
+import ./state/speaker { Loudspeaker }
+
+pub data Unplugged {}
+
+pub Unplugged is Loudspeaker {
+  fn switch_on(self) {}
+}
 
 pub fn heard(tab: BrowserTab) -> Text { tab.texts(css("figcaption")).join("") }
 
 pub fn lit_keys(tab: BrowserTab) -> List<Text> { tab.texts(css(".keycap[aria-pressed=true] span")) }
+
+pub fn status(tab: BrowserTab) -> Text { tab.texts(css(".cue-card [role=status]")).join("") }
+
+// The points and the timing beside each ribbon.
+pub fn scores(tab: BrowserTab) -> List<Text> { tab.texts(css(".heading")) }
+
+// A key, and the milliseconds after the count-in at which it goes down and comes up.
+pub type Hold = (Text, Int, Int)
+
+// The three parts of the sigh, as the card shows them.
+pub const sigh_breath: List<Hold> = [("f", 0, 720), ("d", 720, 1440), ("s", 1440, 2640)]
+pub const sigh_pitch: List<Hold> = [("k", 0, 720), ("j", 720, 1440), ("h", 1440, 2160)]
+pub const sigh_mouth: List<Hold> = [("down", 0, 1440), ("left", 1440, 2640)]
+pub const whole_sigh: List<Hold> = sigh_breath + sigh_pitch + sigh_mouth
+
+pub fn shifted(holds: [Hold], ms: Int) -> List<Hold> {
+  holds.map(((key, from, to)) => (key, from + ms, to + ms))
+}
+
+// Starts a take, plays it, and waits until its ribbons are lined up.
+pub fn perform(tab: BrowserTab, holds: [Hold]) {
+  tab.click(css("#sing"))
+  var now = -1800
+  moves = holds.flat_map(((key, from, to)) => [(from, true, key), (to, false, key)]).sorted()
+  for (time, is_down, key) in moves {
+    wait(Duration.from_ms(time - now))
+    now = time
+    if is_down { tab.key_down(key) } else { tab.key_up(key) }
+  }
+
+  expect becomes_true(10s, () => tab.is_visible("Try again"))
+  wait(1s)
+}

@@ -16,7 +16,20 @@ pub fn toggle_mute() { @is_muted = not @is_muted }
 
 // A browser allows sound only after a key press, a click or a finger that lifts, so each calls
 // this.
-pub action wake() {
+pub fn wake() { _ = Loudspeaker.switch_on() }
+
+// Most tests fake this, since they run far faster without a real browser.
+pub port Loudspeaker {
+  switch_on()
+}
+
+pub data WebAudio {}
+
+pub WebAudio is Loudspeaker {
+  fn switch_on(self) { start_audio() }
+}
+
+action start_audio() {
   overlap if running
 
   if not window.supports("AudioContext") {

@@ -1,21 +1,36 @@
 // What's happening on the stage, from one frame to the next.
 import ../rules/cards { Card, Tempo }
 import ../rules/keymap { Control }
-import ../rules/parts { Pose }
+import ../rules/parts { Cast, Pose, Trio }
 import ../rules/phrase { pose_at, tick_ms }
+import ../rules/take { Take, run_up }
+import ../rules/verdict { Verdict }
 import ../voice/body { Body }
 import ./controls
 
 // While the stage is resting, the keys are free to play with.
-pub type Act = resting | demonstrating
+pub type Act = resting | demonstrating | singing(Take)
 
 // A demonstration starts this many ticks early, so that eyes can get to the puppet.
 const drawn_breath = 20
 
+// The count-in has three beats, and the last of them is the take's run-up.
+const beats_in = 3
+
+// Lining the ribbons up takes this long, so that they can be seen to move.
+const lining_seconds = 0.8
+
+pub var cast: Cast = Trio { breath: :person, pitch: :person, mouth: :person }
 pub var card = Card.sigh
 pub var tempo = Tempo.natural
 pub var act = Act.resting
 pub var body = Body {}
+
+// The judgment of the latest take of this card.
+pub var verdict: Verdict? = none
+
+// How far that take has moved from where it was sung, at 0, to where it's lined up, at 1.
+pub var lining = 0.0
 
 // These are in milliseconds, on the clock that frames and events share.
 var now = 0.0
@@ -30,6 +45,14 @@ pub live position = ticks_at(@now)
 pub live pose: Pose = match @act {
   :resting => controls.pose
   :demonstrating => pose_at(@example, whole(@position))
+  :singing(attempt) => attempt.next_pose(controls.pose)
+}
+
+// The number that's being counted, until the take begins.
+pub live count: Int? = if @act is :singing(_) and whole(@position) < run_up {
+  (run_up - whole(@position)).ceil_div(run_up)
+} else {
+  none
 }
 
 fn ticks_at(time: F64) -> F64 { (time - @tick_zero_at) / F64(tick_ms) }
@@ -43,26 +66,52 @@ fn begin(next: Act, from_tick: Int) {
 
 pub fn demonstrate() { begin(:demonstrating, -drawn_breath) }
 
+pub fn sing() {
+  @verdict = none
+  @lining = 0.0
+  begin(:singing(Take(@example, @cast)), run_up - beats_in * run_up)
+}
+
 pub fn stop() { @act = :resting }
 
 pub fn choose_card(chosen: Card) {
   @card = chosen
+  @verdict = none
   demonstrate()
 }
 
 pub fn set_slow(is_slow: Bool) {
   @tempo = if is_slow { :slow } else { :natural }
+  @verdict = none
   stop()
 }
 
-pub fn press(control: Control) { controls.press(control) }
+// A key counts from the event's own time, so a slow screen doesn't make anyone late.
+pub fn press(control: Control, time: F64) {
+  record_until(time)
+  controls.press(control)
+}
 
-pub fn release(control: Control) { controls.release(control) }
+pub fn release(control: Control, time: F64) {
+  record_until(time)
+  controls.release(control)
+}
+
+fn record_until(time: F64) {
+  tick = whole(ticks_at(time))
+  people = controls.pose
+  if edit @act is :singing(attempt) { attempt.record_until(tick, people) }
+}
 
 fn advance() {
+  record_until(@now)
   match @act {
     :resting => {}
     :demonstrating => if whole(@position) >= @example.size { stop() }
+    :singing(attempt) => if attempt.is_over() {
+      @verdict = Verdict(attempt)
+      stop()
+    }
   }
 }
 
@@ -73,6 +122,7 @@ task animate {
     @now = frame
     advance()
     @body.follow(@pose, seconds)
+    if @verdict is not none { @lining = min(@lining + seconds / lining_seconds, 1.0) }
   }
 }
 

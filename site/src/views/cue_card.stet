@@ -1,6 +1,7 @@
 // The card that's being played: what it asks for, its ribbons, and the buttons that run a round.
 import icons { Icon }
 import ../state/stage
+import ./commentary { Commentary }
 import ./sheet { Sheet }
 
 pub view CueCard() {
@@ -22,8 +23,19 @@ pub view CueCard() {
     </header>
     <Sheet/>
     <footer>
+      <Commentary/>
       <div class="buttons">
         <button on.click={stage.demonstrate()}><Icon name={icons.ear}/>"Listen"</button>
+        <button id="sing" class="primary" autofocus on.click={stage.sing()}>
+          if stage.act is :singing(_) {
+            "Start over"
+          } else if stage.verdict is none {
+            "Your turn"
+          } else {
+            "Try again"
+          }
+          <kbd aria-hidden="true">"Space"</kbd>
+        </button>
       </div>
     </footer>
   </section>

@@ -28,10 +28,10 @@ view KeyCap(control: Control) {
     tabindex="-1"
     aria-label="{control.part.title}: {@name}"
     aria-pressed={stage.pose.of(control.part) == control.step}
-    on.pointerdown={if event.button == 0 { stage.press(control) }}
+    on.pointerdown={if event.button == 0 { stage.press(control, event.time_stamp) }}
     on.pointermove={}
-    on.pointerup={stage.release(control)}
-    on.pointercancel={stage.release(control)}
+    on.pointerup={stage.release(control, event.time_stamp)}
+    on.pointercancel={stage.release(control, event.time_stamp)}
     on.contextmenu.prevent={}
   >
     <b>{controls.keymap.key_for(control).label}</b>

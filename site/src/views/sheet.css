@@ -8,7 +8,7 @@
 
 .ribbon {
   display: grid;
-  grid-template: 1fr 1.1rem / var(--heading-width) minmax(0, 1fr);
+  grid-template: 1fr 1.4rem / var(--heading-width) minmax(0, 1fr);
 }
 
 .heading { grid-row: span 2; padding-top: 0.1rem; line-height: 1.25 }
@@ -37,3 +37,22 @@ h3 { margin: 0; color: var(--part-dark); font: 700 1.1rem var(--font-heading) }
 
 .overlay { position: absolute; inset: 0 0 0 var(--heading-width); pointer-events: none }
 .pen { position: absolute; inset-block: -0.3rem 0.7rem; width: 3px; margin-left: -1.5px; border-radius: 2px; background: var(--ink) }
+
+.heading p { margin: 0; font-size: 0.82rem }
+.points { color: var(--faded-ink) }
+.points b { color: var(--ink); font-size: 1.45rem; line-height: 1.1 }
+.starred::after { content: " ★"; color: var(--part-dark); font-size: 1.2rem; line-height: 1 }
+.timing { font-weight: 600 }
+
+svg { position: absolute; inset: 0; width: 100%; height: 100%; overflow: visible }
+.ink { fill: none; stroke: var(--part); stroke-width: 1.05rem; stroke-linejoin: round; vector-effect: non-scaling-stroke }
+
+.marks { position: relative; color: var(--part-dark) }
+.mark { position: absolute; top: 0.4rem; height: 2px; background: currentColor; animation: appear 300ms }
+.mark::before { content: ""; position: absolute; top: -3px; width: 8px; height: 8px; background: currentColor }
+.mark.met::before { left: -4px; border-radius: 50% }
+.mark.early::before { left: -1px; clip-path: polygon(100% 0, 0 50%, 100% 100%) }
+.mark.late::before { right: -1px; clip-path: polygon(0 0, 100% 50%, 0 100%) }
+.mark small { position: absolute; top: 0.3rem; left: 50%; translate: -50%; color: inherit; font-size: 0.68rem; font-weight: 600; line-height: 1; white-space: nowrap }
+
+@keyframes appear { from { opacity: 0 } }

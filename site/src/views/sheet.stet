@@ -1,48 +1,101 @@
 // The three ribbons, which all share one timeline.
+import ../rules/alignment { as_counted }
 import ../rules/keymap { Control }
 import ../rules/parts { Part, step_name }
-import ../rules/phrase { Note, notes }
+import ../rules/phrase { Note, Phrase, notes }
+import ../rules/take { run_up }
+import ../rules/timing { Answer, timing }
+import ../rules/verdict { Verdict, star_points }
 import ../state/controls
 import ../state/stage
 import ./timeline { Timeline, lane_y }
+import ./words
+
+live sung: Phrase = if stage.act is :singing(attempt) {
+  attempt.sung
+} else {
+  stage.verdict?.attempt.sung else []
+}
+
+live timeline =
+  Timeline(stage.example, @sung, stage.verdict?.alignment else as_counted, stage.lining)
+
+live pen_x: F64? = match stage.act {
+  :resting => none
+  :demonstrating => @timeline.example_x(stage.position)
+  :singing(_) => @timeline.example_x(stage.position - F64(run_up))
+}
 
 pub view Sheet() {
-  live timeline = Timeline(stage.example.size)
-  live pen_x: F64? = match stage.act {
-    :resting => none
-    :demonstrating => @timeline.example_x(stage.position)
-  }
-
   <div class="sheet">
-    for part in Part.all { <Ribbon part={part} timeline={@timeline}/> }
+    for part in Part.all { <Ribbon part={part}/> }
     <div class="overlay">
       if @pen_x is some(x) { <div class="pen" style.left="{x.clamp(0.0, 100.0)}%"></div> }
     </div>
   </div>
 }
 
-view Ribbon(part: Part, timeline: Timeline) {
+view Ribbon(part: Part) {
   live asked = notes(stage.example, part)
 
   <div class="ribbon {part.name}" role="group" aria-label="{part.title} ribbon">
-    <div class="heading"><h3>{part.title}</h3></div>
+    <div class="heading">
+      <h3>{part.title}</h3>
+      if stage.verdict is some(verdict) { <Score verdict={verdict} part={part}/> }
+    </div>
     <div class="lanes">
-      for note in @asked key note.from { <Bar part={part} note={note} timeline={timeline}/> }
+      <svg viewBox="0 0 100 100" preserveAspectRatio="none" aria-hidden="true">
+        <path class="ink" d={@timeline.path(notes(@sung, part))}/>
+      </svg>
+      for note in @asked key note.from { <Bar part={part} note={note}/> }
+    </div>
+    <div class="marks">
+      if stage.verdict is some(verdict) and stage.lining == 1.0 {
+        for answer in verdict.ribbons.of(part).answers key answer.asked.tick {
+          <Mark answer={answer}/>
+        }
+      }
     </div>
   </div>
 }
 
+view Score(verdict: Verdict, part: Part) {
+  live points = verdict.points(part)
+
+  if verdict.people().has(part) {
+    <p class="points" class.starred={@points >= star_points}><b>"{@points}"</b> " of 100"</p>
+  } else {
+    <p class="points">"No points: the page"</p>
+  }
+  <p class="timing">{words.describe(timing(verdict.ribbons.of(part).answers))}</p>
+}
+
 // One note of the example, with the key that plays it.
-view Bar(part: Part, note: Note, timeline: Timeline) {
+view Bar(part: Part, note: Note) {
   <span
     class="bar"
-    style.left="{timeline.example_x(F64(note.from))}%"
-    style.right="{(100.0 - timeline.example_x(F64(note.to))).round_to(2)}%"
+    style.left="{@timeline.example_x(F64(note.from))}%"
+    style.right="{(100.0 - @timeline.example_x(F64(note.to))).round_to(2)}%"
     style.top="{lane_y(note.step)}%"
   >
-    <span class="words">
+    <span>
       <b>{controls.keymap.key_for(Control { part, step: note.step }).label}</b>
-      " {step_name(part, note.step)}"
+      <span class="step">" {step_name(part, note.step)}"</span>
     </span>
+  </span>
+}
+
+// A line from a cue to the move that answered it, or a dot if the move was on time.
+view Mark(answer: Answer) {
+  live due_x = @timeline.example_x(F64(answer.asked.tick))
+  live made_x = if answer.is_on_time() { @due_x } else { @timeline.take_x(answer.tick) }
+  live side: Literal = if answer.late_ms < 0 { "early" } else { "late" }
+
+  <span
+    class="mark {if answer.is_on_time() { "met" } else { @side }}"
+    style.left="{min(@due_x, @made_x)}%"
+    style.width="{(@made_x - @due_x).abs().round_to(2)}%"
+  >
+    if not answer.is_on_time() { <small>"{answer.late_ms.abs()} {@side}"</small> }
   </span>
 }

@@ -1,0 +1,19 @@
+// The line under the ribbons, which says what to do next or how it went.
+import ../state/stage
+import ./words
+
+live remark: (Text, Text) = match (stage.act, stage.verdict) {
+  (:singing(_), _) if stage.count is not none =>
+    ("Get ready…", "Come in when the line reaches your first key.")
+  (:singing(_), _) => ("Sing!", "Hold each key for its bar, and let go at the end.")
+  (_, some(verdict)) => (words.headline(verdict), words.summary(verdict))
+  (:demonstrating, _) => ("Listen…", "Watch your own ribbon, and the keys that light up.")
+  else => (
+    "One voice, three players.",
+    "Hold a key in each seat to try it. Then listen, and copy the card together.",
+  )
+}
+
+pub view Commentary() {
+  <p role="status"><strong>{@remark.0}</strong> <span>" {@remark.1}"</span></p>
+}

@@ -1,0 +1,50 @@
+// What the page says about a take.
+import ../rules/parts { Part }
+import ../rules/phrase { notes }
+import ../rules/timing { Timing, timing }
+import ../rules/verdict { Verdict, star_points }
+
+pub fn describe(overall: Timing) -> Text {
+  match overall {
+    :unanswered => "Missed every cue"
+    :on_time => "On time"
+    :led(ms) => "Led by {ms} ms"
+    :lagged(ms) => "Lagged by {ms} ms"
+    :uneven => "Early and late"
+  }
+}
+
+pub fn headline(verdict: Verdict) -> Str {
+  people = verdict.people()
+  weakest = people.map(part => verdict.points(part)).min() else return "The page sang alone."
+  if people.all(part => notes(verdict.attempt.sung, part).is_empty()) { return "Not a peep!" }
+  if verdict.is_alive() { return "It's alive!" }
+  if weakest >= star_points { return "Beautifully done." }
+  if weakest >= 60 { "Nearly breathing." } else { "Still a little wooden." }
+}
+
+pub fn summary(verdict: Verdict) -> Text {
+  people = verdict.people()
+  if people.is_empty() { return "It earns no points, so take a seat below." }
+
+  [
+    "{verdict.total()} of {100 * people.size} points.",
+    name_those(verdict, "led", overall => overall is :led(_)),
+    name_those(verdict, "lagged", overall => overall is :lagged(_)),
+    pace(verdict.alignment.stretch),
+  ]
+    .filter(sentence => not sentence.is_empty())
+    .join(" ")
+}
+
+fn name_those(verdict: Verdict, verb: Str, fits: fn(Timing) -> Bool) -> Text {
+  parts = Part.all.filter(part => fits(timing(verdict.ribbons.of(part).answers)))
+  if parts.is_empty() { "" } else { "{parts.map(part => part.title).join(" and ")} {verb}." }
+}
+
+// A difference of a few percent isn't worth a remark.
+fn pace(stretch: Int) -> Text {
+  if stretch > 105 { return "You took {stretch - 100}% longer, which is fine." }
+  if stretch < 95 { return "You took {100 - stretch}% less time, which is fine." }
+  ""
+}
