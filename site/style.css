@@ -16,6 +16,7 @@
   --mouth-dark: #b02c55;
 
   --font-heading: "Iowan Old Style", Palatino, Georgia, "Liberation Serif", serif;
+  --font-keys: "DejaVu Sans", system-ui, sans-serif;
   --radius: 10px;
   --gutter: 1rem;
 }
@@ -25,7 +26,7 @@
 .pitch { --part: var(--pitch); --part-dark: var(--pitch-dark) }
 .mouth { --part: var(--mouth); --part-dark: var(--mouth-dark) }
 
-html, body { background: var(--night) }
+html, body, body > .dark { background: var(--night); outline: none }
 
 .house {
   display: grid;
@@ -35,9 +36,7 @@ html, body { background: var(--night) }
   min-height: min(100dvh, 60rem);
   margin: auto;
   padding: 0.9rem 1.4rem 1.2rem;
-  background: none;
   color: var(--paper);
-  outline: none;
 }
 
 .house > header, .house > .seats, .house > .alert { grid-column: 1 / -1 }

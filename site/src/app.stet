@@ -32,22 +32,25 @@ fn refocus(event: PointerEvent) {
 }
 
 view Page() {
-  <main
-    class="house dark"
+  <div
+    class="dark"
+    role="presentation"
     on.keydown={key_down(event)}
     on.keyup={key_up(event)}
     on.pointerdown={if not event.touch { speaker.wake() }}
     on.click={refocus(event)}
     on.pointerup={speaker.wake()}
   >
-    <header><h1>"Three Players, " <em>"One Sigh"</em></h1><Deck/></header>
-    <Theater/>
-    <CueCard/>
-    <Seats/>
-    if speaker.is_unavailable {
-      <p class="alert warning" role="alert">
-        "This browser won't play the singer's voice here. You can still play by the ribbons."
-      </p>
-    }
-  </main>
+    <main class="house">
+      <header><h1>"Three Players, " <em>"One Sigh"</em></h1><Deck/></header>
+      <Theater/>
+      <CueCard/>
+      <Seats/>
+      if speaker.is_unavailable {
+        <p class="alert warning" role="alert">
+          "This browser won't play the singer's voice here. You can still play by the ribbons."
+        </p>
+      }
+    </main>
+  </div>
 }

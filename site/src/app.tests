@@ -159,3 +159,69 @@ test "a take that's interrupted isn't judged" {
   expect status(tab).starts_with("One voice") and scores(tab) == ["Breath", "Pitch", "Mouth"]
   expect tab.attribute(css(".breath .ink"), "d") == ""
 }
+
+test "the page fills two seats, and only the person earns points" {
+  tab = open_tab("/")
+  tab.click("Page plays Breath")
+  tab.click("Page plays Mouth")
+  expect scores(tab) == ["Breath Sung by the page", "Pitch", "Mouth Sung by the page"]
+
+  // The S key is Breath's, so it does nothing.
+  perform(tab, sigh_pitch + [("s", 0, 1000)])
+  expect status(tab) == "Beautifully done. 100 of 100 points."
+  judged: List<Text> = [
+    "Breath The page: no points On time",
+    "Pitch 100 of 100 On time",
+    "Mouth The page: no points On time",
+  ]
+  expect scores(tab) == judged
+
+  // Sitting down afterward doesn't claim what the page sang.
+  tab.click("Person plays Breath")
+  expect scores(tab) == judged and status(tab) == "Beautifully done. 100 of 100 points."
+}
+
+test "the page can fill every seat, for no points" {
+  tab = open_tab("/")
+  for part in ["Breath", "Pitch", "Mouth"] { tab.click("Page plays {part}") }
+  perform(tab, [])
+  expect status(tab) == "The page sang alone. It earns no points, so take a seat below."
+  expect tab.count(css(".starred")) == 0
+}
+
+test "changing seats in the middle of a take drops it" {
+  tab = open_tab("/")
+  tab.click("Page plays Breath")
+  tab.click("Your turn")
+  wait(4s)
+  expect heard(tab) == "Just air"
+  tab.click("Person plays Breath")
+  wait(4s)
+  expect status(tab).starts_with("One voice")
+}
+
+test "between cards, the page joins in with a person, but not with its own keys" {
+  tab = open_tab("/")
+  tab.click("Page plays Breath")
+  tab.click("Page plays Mouth")
+  tab.key_down("f")
+  expect heard(tab) == "Not a sound"
+  tab.key_down("h")
+  expect lit_keys(tab) == ["full", "low", "ah"]
+}
+
+test "a take can be heard again as it was sung, and the next card starts clean" {
+  tab = open_tab("/")
+  perform(tab, [("s", 500, 1500), ("right", 1000, 1500)])
+  judged = status(tab)
+  tab.click("Hear yours")
+  wait(600ms)
+  expect heard(tab) == "Just air"
+  wait(500ms)
+  expect heard(tab) == "A whispered “ee”"
+  wait(400ms)
+  expect heard(tab) == "Not a sound" and status(tab) == judged
+  tab.click("Next card")
+  expect tab.texts(css(".cue-card h2")) == ["A question Wh-y-y?"]
+  expect scores(tab) == ["Breath", "Pitch", "Mouth"] and not tab.is_visible("Hear yours")
+}

@@ -58,3 +58,9 @@ pub fn combine(cast: Cast, people: Pose, page: Pose) -> Pose {
 
   trio(part => if cast.of(part) == :person { people.of(part) } else { page.of(part) })
 }
+
+// Between cards the page has nothing to follow, so it holds a middle key whenever a person plays.
+pub fn accompany(cast: Cast, people: Pose) -> Pose {
+  is_playing = combine(cast, people, still) != still
+  combine(cast, people, if is_playing { Trio { breath: 2, pitch: 2, mouth: 2 } } else { still })
+}

@@ -42,6 +42,23 @@ action start_audio() {
   await context.resume() catch _ { @is_unavailable = true }
 }
 
+// Each beat of the count-in gets a short knock.
+task knock {
+  restart on stage.count
+
+  context = @audio else return
+  if stage.count is none or @is_muted { return }
+  now = context.current_time
+  tone = OscillatorNode(context, frequency: 880.0)
+  volume = GainNode(context)
+  volume.gain.set_value_at_time(0.2, now)
+  volume.gain.exponential_ramp_to_value_at_time(0.001, now + 0.09)
+  tone.connect(volume)
+  volume.connect(context.destination)
+  tone.start(now)
+  tone.stop(now + 0.1)
+}
+
 task sing {
   run while @audio is not none
 

@@ -1,15 +1,15 @@
 // What's happening on the stage, from one frame to the next.
 import ../rules/cards { Card, Tempo }
 import ../rules/keymap { Control }
-import ../rules/parts { Cast, Pose, Trio }
-import ../rules/phrase { pose_at, tick_ms }
+import ../rules/parts { Cast, Part, Player, Pose, Trio, accompany, still }
+import ../rules/phrase { Phrase, pose_at, tick_ms }
 import ../rules/take { Take, run_up }
 import ../rules/verdict { Verdict }
 import ../voice/body { Body }
 import ./controls
 
 // While the stage is resting, the keys are free to play with.
-pub type Act = resting | demonstrating | singing(Take)
+pub type Act = resting | demonstrating | singing(Take) | replaying(Phrase)
 
 // A demonstration starts this many ticks early, so that eyes can get to the puppet.
 const drawn_breath = 20
@@ -43,9 +43,10 @@ pub live position = ticks_at(@now)
 
 // What the singer is being told to do.
 pub live pose: Pose = match @act {
-  :resting => controls.pose
+  :resting => accompany(@cast, controls.pose)
   :demonstrating => pose_at(@example, whole(@position))
   :singing(attempt) => attempt.next_pose(controls.pose)
+  :replaying(sung) => pose_at(sung, whole(@position))
 }
 
 // The number that's being counted, until the take begins.
@@ -57,7 +58,7 @@ pub live count: Int? = if @act is :singing(_) and whole(@position) < run_up {
 
 fn ticks_at(time: F64) -> F64 { (time - @tick_zero_at) / F64(tick_ms) }
 
-fn whole(ticks: F64) -> Int { ticks.floor().to_int_clamped() }
+pub fn whole(ticks: F64) -> Int { ticks.floor().to_int_clamped() }
 
 fn begin(next: Act, from_tick: Int) {
   @act = next
@@ -72,6 +73,14 @@ pub fn sing() {
   begin(:singing(Take(@example, @cast)), run_up - beats_in * run_up)
 }
 
+// Plays the latest take back, without the silence before and after it.
+pub fn replay() {
+  sung = @verdict?.attempt.sung else return
+  first = sung.find_where(held => held != still) else return
+  last = sung.find_last_where(held => held != still) else return
+  begin(:replaying(sung[..last + 1]), first - drawn_breath)
+}
+
 pub fn stop() { @act = :resting }
 
 pub fn choose_card(chosen: Card) {
@@ -84,6 +93,12 @@ pub fn set_slow(is_slow: Bool) {
   @tempo = if is_slow { :slow } else { :natural }
   @verdict = none
   stop()
+}
+
+// A take that's under way is dropped, since its cast can't change.
+pub fn seat(part: Part, player: Player) {
+  @cast.of(part) = player
+  if @act is :singing(_) { stop() }
 }
 
 // A key counts from the event's own time, so a slow screen doesn't make anyone late.
@@ -108,6 +123,7 @@ fn advance() {
   match @act {
     :resting => {}
     :demonstrating => if whole(@position) >= @example.size { stop() }
+    :replaying(sung) => if whole(@position) >= sung.size { stop() }
     :singing(attempt) => if attempt.is_over() {
       @verdict = Verdict(attempt)
       stop()

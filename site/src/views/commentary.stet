@@ -10,7 +10,7 @@ live remark: (Text, Text) = match (stage.act, stage.verdict) {
   (:demonstrating, _) => ("Listen…", "Watch your own ribbon, and the keys that light up.")
   else => (
     "One voice, three players.",
-    "Hold a key in each seat to try it. Then listen, and copy the card together.",
+    "Hold a key in each seat to try it, then listen and copy the card. Short of friends? Give the page a seat.",
   )
 }
 

@@ -18,5 +18,7 @@ q { margin-left: 0.6rem; color: var(--faded-ink); font-size: 0.7em; font-style: 
 hgroup p { margin: 0.15rem 0 0; color: var(--faded-ink) }
 
 .buttons { display: flex; flex: none; flex-wrap: wrap; gap: 0.45rem }
+.buttons button:not(.primary) { background: #2a152612 }
+.buttons button:not(.primary):hover { background: #2a152624 }
 .buttons button { min-height: 2.7rem; font-size: 0.95rem }
 .buttons kbd { padding: 0.1rem 0.35rem; border: 1px solid #fff6; background: none; box-shadow: none; color: inherit; font-size: 0.72rem }

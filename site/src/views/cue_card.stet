@@ -1,5 +1,6 @@
 // The card that's being played: what it asks for, its ribbons, and the buttons that run a round.
 import icons { Icon }
+import ../rules/parts { still }
 import ../state/stage
 import ./commentary { Commentary }
 import ./sheet { Sheet }
@@ -8,7 +9,7 @@ pub view CueCard() {
   <section class="cue-card light" aria-label="The card">
     <header>
       <hgroup>
-        <h2>{stage.card.title} <q>{stage.card.sound}</q></h2>
+        <h2>"{stage.card.title} " <q>{stage.card.sound}</q></h2>
         <p>{stage.card.scene}</p>
       </hgroup>
       <label>
@@ -26,6 +27,12 @@ pub view CueCard() {
       <Commentary/>
       <div class="buttons">
         <button on.click={stage.demonstrate()}><Icon name={icons.ear}/>"Listen"</button>
+        if stage.verdict is some(verdict) and verdict.attempt.sung.any(pose => pose != still) {
+          <button on.click={stage.replay()}><Icon name={icons.play}/>"Hear yours"</button>
+          <button on.click={stage.choose_card(stage.card.next())}>
+            <Icon name={icons.skip_forward}/>"Next card"
+          </button>
+        }
         <button id="sing" class="primary" autofocus on.click={stage.sing()}>
           if stage.act is :singing(_) {
             "Start over"

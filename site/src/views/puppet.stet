@@ -17,7 +17,7 @@ pub view Puppet(body: Body) {
   <ellipse class="shadow" cy="446" rx="104" ry="12"/>
   <String kind="breath" from_x={-104.0} x={-@hand_x} y={@hand_y} pull={body.air}/>
   <String kind="pitch" from_x={0.0} x={0.0} y={@head_y - 60.0} pull={body.tone}/>
-  <String kind="mouth" from_x={104.0} x={66.0} y={@head_y + 22.0} pull={min(body.jaw * 3.0, 1.0)}/>
+  <String kind="mouth" from_x={104.0} x={54.0} y={@head_y + 22.0} pull={min(body.jaw * 3.0, 1.0)}/>
   <Neck top={@head_y + 50.0} bottom={@shoulder_y}/>
   for i, side in [-1.0, 1.0] key i {
     <g transform="scale({side} 1)">

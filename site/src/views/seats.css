@@ -14,6 +14,10 @@
 
 h2 { margin: 0; color: var(--part); font-size: 1.4rem }
 
+.players { display: flex; margin-top: 0.3rem; padding: 2px; border-radius: 99px; background: #0005 }
+.players button { width: auto; min-height: 0; padding: 0.2rem 0.65rem; border-radius: 99px; font-size: 0.85rem; text-align: center }
+.players button[aria-pressed="true"] { background: var(--part); color: var(--ink); font-weight: 600 }
+
 .keys { display: flex; flex: 1 1 11rem; justify-content: end; gap: 0.45rem }
 
 .keycap {
@@ -35,6 +39,7 @@ h2 { margin: 0; color: var(--part); font-size: 1.4rem }
   user-select: none;
   transition: translate 50ms, box-shadow 50ms, background 50ms;
 }
-.keycap b { font-size: 1.3rem }
+.keycap b { font-family: var(--font-keys); font-size: 1.3rem }
 .keycap span { font-size: 0.82rem }
+.filled .keycap[aria-pressed="false"] { background: #ffffff14; box-shadow: 0 5px 0 #0005; color: #fff9 }
 .keycap[aria-pressed="true"] { translate: 0 4px; background: var(--part); box-shadow: 0 1px 0 var(--part-dark), 0 0 22px var(--part) }

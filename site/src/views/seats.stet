@@ -1,6 +1,6 @@
 // The three seats, in the order that their keys lie on the keyboard.
 import ../rules/keymap { Control }
-import ../rules/parts { Part, step_name, steps }
+import ../rules/parts { Part, Player, step_name, steps }
 import ../state/controls
 import ../state/stage
 
@@ -11,12 +11,33 @@ pub view Seats() {
 }
 
 view Seat(part: Part) {
-  <section class="seat {part.name}" aria-label={part.title}>
-    <h2>{part.title}</h2>
+  <section
+    class="seat {part.name}"
+    class.filled={stage.cast.of(part) == :page}
+    aria-label={part.title}
+  >
+    <div class="who">
+      <h2>{part.title}</h2>
+      <div class="players" role="group" aria-label="Who plays {part.title}">
+        <Choice part={part} player={:person} label="Person"/>
+        <Choice part={part} player={:page} label="Page"/>
+      </div>
+    </div>
     <div class="keys">
       for step in steps { <KeyCap control={Control { part, step }}/> }
     </div>
   </section>
+}
+
+view Choice(part: Part, player: Player, label: Str) {
+  <button
+    class="plain"
+    aria-label="{label} plays {part.title}"
+    aria-pressed={stage.cast.of(part) == player}
+    on.click={stage.seat(part, player)}
+  >
+    {label}
+  </button>
 }
 
 // A key on the screen lights up with the real one, and can be held by a finger in its place.

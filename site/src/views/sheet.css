@@ -30,10 +30,12 @@ h3 { margin: 0; color: var(--part-dark); font: 700 1.1rem var(--font-heading) }
   overflow: hidden;
   border: 1.5px solid var(--part-dark);
   border-radius: 7px;
-  font-size: 0.8rem;
+  background: color-mix(in oklab, var(--part) 20%, transparent);
+  font-size: 0.9rem;
   line-height: 1;
   white-space: nowrap;
 }
+.bar b { font-family: var(--font-keys); font-size: 1rem }
 
 .overlay { position: absolute; inset: 0 0 0 var(--heading-width); pointer-events: none }
 .pen { position: absolute; inset-block: -0.3rem 0.7rem; width: 3px; margin-left: -1.5px; border-radius: 2px; background: var(--ink) }
@@ -56,3 +58,19 @@ svg { position: absolute; inset: 0; width: 100%; height: 100%; overflow: visible
 .mark small { position: absolute; top: 0.3rem; left: 50%; translate: -50%; color: inherit; font-size: 0.68rem; font-weight: 600; line-height: 1; white-space: nowrap }
 
 @keyframes appear { from { opacity: 0 } }
+
+.count {
+  position: absolute;
+  top: calc(50% - 2.9rem);
+  left: 7.5%;
+  width: 4.4rem;
+  margin: 0 0 0 -2.2rem;
+  border-radius: 50%;
+  background: var(--ink);
+  color: var(--paper);
+  font: 700 2.8rem / 4.4rem var(--font-heading);
+  text-align: center;
+  animation: beat 250ms ease-out;
+}
+
+@keyframes beat { from { scale: 1.4 } }

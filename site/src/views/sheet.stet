@@ -24,12 +24,14 @@ live pen_x: F64? = match stage.act {
   :resting => none
   :demonstrating => @timeline.example_x(stage.position)
   :singing(_) => @timeline.example_x(stage.position - F64(run_up))
+  :replaying(_) => @timeline.take_x(stage.whole(stage.position))
 }
 
 pub view Sheet() {
   <div class="sheet">
     for part in Part.all { <Ribbon part={part}/> }
     <div class="overlay">
+      if stage.count is some(count) { <p class="count" role="timer" key={count}>"{count}"</p> }
       if @pen_x is some(x) { <div class="pen" style.left="{x.clamp(0.0, 100.0)}%"></div> }
     </div>
   </div>
@@ -41,7 +43,11 @@ view Ribbon(part: Part) {
   <div class="ribbon {part.name}" role="group" aria-label="{part.title} ribbon">
     <div class="heading">
       <h3>{part.title}</h3>
-      if stage.verdict is some(verdict) { <Score verdict={verdict} part={part}/> }
+      if stage.verdict is some(verdict) {
+        <Score verdict={verdict} part={part}/>
+      } else if stage.cast.of(part) == :page {
+        <p class="points">"Sung by the page"</p>
+      }
     </div>
     <div class="lanes">
       <svg viewBox="0 0 100 100" preserveAspectRatio="none" aria-hidden="true">
@@ -65,7 +71,7 @@ view Score(verdict: Verdict, part: Part) {
   if verdict.people().has(part) {
     <p class="points" class.starred={@points >= star_points}><b>"{@points}"</b> " of 100"</p>
   } else {
-    <p class="points">"No points: the page"</p>
+    <p class="points">"The page: no points"</p>
   }
   <p class="timing">{words.describe(timing(verdict.ribbons.of(part).answers))}</p>
 }

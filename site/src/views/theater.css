@@ -53,19 +53,3 @@ figcaption {
 @media (prefers-reduced-motion: reduce) {
   .song { display: none }
 }
-
-.count {
-  position: absolute;
-  top: 2.6rem;
-  left: 50%;
-  width: 4.4rem;
-  margin: 0 0 0 -2.2rem;
-  border-radius: 50%;
-  background: var(--paper);
-  color: var(--ink);
-  font: 700 2.8rem / 4.4rem var(--font-heading);
-  text-align: center;
-  animation: beat 250ms ease-out;
-}
-
-@keyframes beat { from { scale: 1.4 } }

@@ -40,7 +40,6 @@ pub view Theater() {
     <div class="curtain left"></div>
     <div class="curtain right"></div>
     <div class="valance"></div>
-    if stage.count is some(count) { <p class="count" role="timer" key={count}>"{count}"</p> }
     <figcaption>{caption(stage.pose)}</figcaption>
   </figure>
 }
