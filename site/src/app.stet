@@ -1,4 +1,5 @@
 // Three Players, One Sigh. This lays out the page, and hears the keyboard.
+import widgets/tooltips
 import ./state/controls
 import ./state/speaker { Loudspeaker }
 import ./state/stage
@@ -52,5 +53,6 @@ view Page() {
         </p>
       }
     </main>
+    <tooltips.Tooltips/>
   </div>
 }

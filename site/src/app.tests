@@ -225,3 +225,20 @@ test "a take can be heard again as it was sung, and the next card starts clean" 
   expect tab.texts(css(".cue-card h2")) == ["A question Wh-y-y?"]
   expect scores(tab) == ["Breath", "Pitch", "Mouth"] and not tab.is_visible("Hear yours")
 }
+
+test "each part's best is kept after a reload, and the page adds nothing to it" {
+  tab = open_tab("/")
+  tab.click("Page plays Breath")
+  perform(tab, sigh_pitch + shifted(sigh_mouth, 240))
+  perform(tab, [])
+  tab.reload()
+  expect tab.attribute("Sigh", "data-tip") == "Best so far: Breath 0, Pitch 100, Mouth 80"
+  expect tab.attribute("Wow", "data-tip") == "Best so far: Breath 0, Pitch 0, Mouth 0"
+  expect tab.count(css(".earned")) == 1 and tab.count(css(".pitch.earned")) == 1
+  expect tab.count(css(".alive")) == 0
+
+  perform(tab, whole_sigh)
+  expect tab.count(css(".confetti")) == 1 and tab.count(css(".alive .earned")) == 3
+  tab.click("Try again")
+  expect tab.count(css(".confetti")) == 0
+}

@@ -7,6 +7,7 @@ import ../rules/take { Take, run_up }
 import ../rules/verdict { Verdict }
 import ../voice/body { Body }
 import ./controls
+import ./shelf
 
 // While the stage is resting, the keys are free to play with.
 pub type Act = resting | demonstrating | singing(Take) | replaying(Phrase)
@@ -118,16 +119,19 @@ fn record_until(time: F64) {
   if edit @act is :singing(attempt) { attempt.record_until(tick, people) }
 }
 
+fn finish(judged: Verdict) {
+  shelf.award(@card, judged)
+  @verdict = judged
+  stop()
+}
+
 fn advance() {
   record_until(@now)
   match @act {
     :resting => {}
     :demonstrating => if whole(@position) >= @example.size { stop() }
     :replaying(sung) => if whole(@position) >= sung.size { stop() }
-    :singing(attempt) => if attempt.is_over() {
-      @verdict = Verdict(attempt)
-      stop()
-    }
+    :singing(attempt) => if attempt.is_over() { finish(Verdict(attempt)) }
   }
 }
 

@@ -15,3 +15,8 @@ button {
 }
 button:hover { background: #ffffff28 }
 button[aria-pressed="true"] { rotate: -3deg; background: var(--paper); color: var(--ink) }
+button.alive { box-shadow: inset 0 0 0 2px var(--pitch) }
+
+.stars { color: color-mix(in oklab, currentColor 22%, transparent); font-size: 0.8rem; line-height: 1 }
+.earned { color: var(--part) }
+[aria-pressed="true"] .earned { color: var(--part-dark) }

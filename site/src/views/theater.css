@@ -50,6 +50,10 @@ figcaption {
   to { transform: translate(76px, -110px) scale(1.2); opacity: 0 }
 }
 
+.confetti i { position: absolute; top: -1rem; width: 8px; height: 13px; border-radius: 2px; background: var(--part); animation: fall 2s ease-in both }
+
+@keyframes fall { to { top: 100%; transform: rotate3d(1, 0.6, 0.8, 760deg) } }
+
 @media (prefers-reduced-motion: reduce) {
-  .song { display: none }
+  .song, .confetti { display: none }
 }

@@ -1,6 +1,7 @@
 // The little theater that the puppet stands in.
-import ../rules/parts { Pose, rest, step_name }
+import ../rules/parts { Part, Pose, rest, step_name, still }
 import ../state/stage
+import ../voice/body { Body }
 import ./puppet { Puppet }
 
 // Says in words what can be heard, which also teaches what each part adds.
@@ -16,6 +17,15 @@ fn caption(pose: Pose) -> Text {
   }
 }
 
+// A take that earned all three stars leaves the puppet awake and smiling.
+live is_alive = stage.verdict?.is_alive() else false
+
+live body = if @is_alive and stage.act == :resting and stage.pose == still {
+  Body { ..stage.body, life: 1.0, jaw: 0.3, smile: 1.0 }
+} else {
+  stage.body
+}
+
 pub view Theater() {
   <figure class="theater">
     <svg viewBox="-200 0 400 480" role="img" aria-label="The puppet">
@@ -25,18 +35,13 @@ pub view Theater() {
           <stop offset="1" stop-color="#ff9d6b" stop-opacity="0"/>
         </radialGradient>
       </defs>
-      <ellipse
-        cy="260"
-        rx="230"
-        ry="270"
-        fill="url(#spotlight)"
-        opacity={0.3 + 0.55 * stage.body.life}
-      />
+      <ellipse cy="260" rx="230" ry="270" fill="url(#spotlight)" opacity={0.3 + 0.55 * @body.life}/>
       <rect class="floor" x="-600" y="424" width="1200" height="400"/>
       <ellipse cy="446" rx="190" ry="26" fill="url(#spotlight)"/>
-      <Puppet body={stage.body}/>
+      <Puppet body={@body}/>
       <Song air={stage.body.air} life={stage.body.life}/>
     </svg>
+    if @is_alive { <Confetti/> }
     <div class="curtain left"></div>
     <div class="curtain right"></div>
     <div class="valance"></div>
@@ -60,4 +65,17 @@ view Song(air: F64, life: F64) {
       }
     </g>
   }
+}
+
+view Confetti() {
+  <div class="confetti">
+    for i in 0..36 {
+      // These multipliers only scatter the pieces.
+      <i
+        class={Part.all[i % 3].name}
+        style.left="{i * 37 % 100}%"
+        style.animation-delay="{i * 173 % 1100}ms"
+      ></i>
+    }
+  </div>
 }
