@@ -45,3 +45,14 @@ html, body, body > .dark { background: var(--night); outline: none }
 h1, h2 { font-family: var(--font-heading) }
 h1 { margin: 0; font-size: 1.7rem; font-weight: 500 }
 h1 em { color: var(--pitch) }
+
+@media (max-width: 70rem) {
+  .house > header { justify-content: space-between }
+  .house > header > .deck { order: 1; flex-basis: 100%; justify-content: start; padding: 0.2rem; overflow-x: auto }
+}
+
+/* On a phone the keys stay under the thumbs, while the rest scrolls. */
+@media (max-width: 48rem) {
+  .house { grid-template: none / minmax(0, 1fr); align-content: start; padding: 0.6rem 0.6rem 0; --gutter: 0.6rem }
+  h1 { font-size: 1.3rem }
+}

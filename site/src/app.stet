@@ -7,6 +7,7 @@ import ./views/cue_card { CueCard }
 import ./views/deck { Deck }
 import ./views/seats { Seats }
 import ./views/theater { Theater }
+import ./views/toolbar { Toolbar }
 
 with Loudspeaker = speaker.WebAudio {}
 
@@ -21,6 +22,8 @@ fn key_down(event: KeyEvent) {
 }
 
 fn key_up(event: KeyEvent) {
+  // A Mac doesn't report the keys that were let go while Command was down.
+  if event.key == "Meta" { return stage.interrupt() }
   if controls.keymap.control_for(event.code) is some(control) {
     stage.release(control, event.time_stamp)
   }
@@ -43,7 +46,7 @@ view Page() {
     on.pointerup={speaker.wake()}
   >
     <main class="house">
-      <header><h1>"Three Players, " <em>"One Sigh"</em></h1><Deck/></header>
+      <header><h1>"Three Players, " <em>"One Sigh"</em></h1><Deck/><Toolbar/></header>
       <Theater/>
       <CueCard/>
       <Seats/>

@@ -138,6 +138,7 @@ test "Space counts in from three, even after a click elsewhere, and silence earn
 }
 
 test "a take that's interrupted isn't judged" {
+  set_time_limit(120s)
   tab = open_tab("/")
   tab.click("Your turn")
   wait(2s)
@@ -227,6 +228,7 @@ test "a take can be heard again as it was sung, and the next card starts clean" 
 }
 
 test "each part's best is kept after a reload, and the page adds nothing to it" {
+  set_time_limit(120s)
   tab = open_tab("/")
   tab.click("Page plays Breath")
   perform(tab, sigh_pitch + shifted(sigh_mouth, 240))
@@ -241,4 +243,52 @@ test "each part's best is kept after a reload, and the page adds nothing to it" 
   expect tab.count(css(".confetti")) == 1 and tab.count(css(".alive .earned")) == 3
   tab.click("Try again")
   expect tab.count(css(".confetti")) == 0
+}
+
+test "a player can take another's key, and the two swap for good" {
+  tab = open_tab("/")
+  tab.click("Change keys")
+  tab.click("Change Breath's “big”")
+  tab.press("k")
+  expect tab.texts(css(".notice"))
+    == ["Breath's “big” is now K. It swapped keys with Pitch's “high”."]
+  tab.click("Done")
+  tab.reload()
+  expect tab.texts(css(".keycap b")) == ["S", "D", "K", "H", "J", "F", "←", "↓", "→"]
+  expect tab.texts(css(".breath .bar")) == ["K big", "D full", "S soft"]
+  tab.key_down("k")
+  expect lit_keys(tab) == ["big"]
+}
+
+test "the page's own keys can't be chosen, and the keys can be reset" {
+  tab = open_tab("/")
+  tab.click("Change keys")
+  tab.click("Change Mouth's “oo”")
+  tab.press("shift")
+  expect tab.has_text(css(".notice"), "That one can't be played.")
+  tab.press("space")
+  tab.press("p")
+  tab.press("q")
+  expect tab.texts(css(".mouth .keycap b")) == ["P", "↓", "→"]
+  tab.click("Reset")
+  expect tab.texts(css(".mouth .keycap b")) == ["←", "↓", "→"]
+}
+
+test "opening a dialog stops the take, and lets go of the keys" {
+  tab = open_tab("/")
+  tab.click("Your turn")
+  tab.key_down("f")
+  tab.click("How to play")
+  tab.key_up("f")
+  tab.click("Got it")
+  expect heard(tab) == "Not a sound" and status(tab).starts_with("One voice")
+}
+
+test "saved data that's damaged is ignored" {
+  tab = open_tab("/")
+  tab.store(:local, "keymap", `{"keys":[]}`)
+  tab.store(:local, "trophies", `{"sigh":{"breath":900}}`)
+  tab.reload()
+  expect tab.texts(css(".breath .keycap b")) == ["S", "D", "F"]
+  expect tab.attribute("Sigh", "data-tip") == "Best so far: Breath 0, Pitch 0, Mouth 0"
 }

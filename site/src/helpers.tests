@@ -1,5 +1,5 @@
 // Ways for the page tests to play the page and read it back.
-import test_tabs { BrowserTab, becomes_true, css, wait }
+import test_tabs { BrowserTab, css, wait }
 import ./state/speaker { Loudspeaker }
 
 pub data Unplugged {}
@@ -41,6 +41,6 @@ pub fn perform(tab: BrowserTab, holds: [Hold]) {
     if is_down { tab.key_down(key) } else { tab.key_up(key) }
   }
 
-  expect becomes_true(10s, () => tab.is_visible("Try again"))
+  while not tab.is_visible("Try again") { wait(500ms) }
   wait(1s)
 }

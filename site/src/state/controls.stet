@@ -1,8 +1,10 @@
 // What the people at the keyboard are doing.
+import storage
 import ../rules/hands { Hands }
-import ../rules/keymap { Control, Keymap }
+import ../rules/keymap { Control, Key, Keymap }
 
-pub live keymap = Keymap()
+live saved_keymap = storage.slot("keymap", Keymap())
+pub live keymap = @saved_keymap.value
 
 var hands = Hands()
 
@@ -13,3 +15,7 @@ pub fn press(control: Control) { @hands.press(control) }
 pub fn release(control: Control) { @hands.release(control) }
 
 pub fn release_all() { @hands = Hands() }
+
+pub fn assign(control: Control, key: Key) { @saved_keymap.change(it => it.assign(control, key)) }
+
+pub fn reset_keys() { @saved_keymap.set(Keymap()) }

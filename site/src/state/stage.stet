@@ -84,6 +84,11 @@ pub fn replay() {
 
 pub fn stop() { @act = :resting }
 
+pub fn interrupt() {
+  controls.release_all()
+  stop()
+}
+
 pub fn choose_card(chosen: Card) {
   @card = chosen
   @verdict = none
@@ -151,7 +156,6 @@ task animate {
 task stop_on_leaving {
   loop {
     await Window.wait_for(["blur", "visibilitychange"])
-    controls.release_all()
-    stop()
+    interrupt()
   }
 }

@@ -5,12 +5,12 @@
   padding: 1.1rem 1.4rem;
   border-radius: 18px;
   background: var(--paper);
-  box-shadow: 0 14px 40px #0006;
   color: var(--ink);
 }
 
 header, footer { display: flex; align-items: center; justify-content: space-between; gap: 0.5rem 1rem }
 header { align-items: start }
+footer { flex-wrap: wrap }
 header label { flex: none }
 
 h2 { margin: 0; font-size: 2rem; line-height: 1.1 }
@@ -22,3 +22,16 @@ hgroup p { margin: 0.15rem 0 0; color: var(--faded-ink) }
 .buttons button:not(.primary):hover { background: #2a152624 }
 .buttons button { min-height: 2.7rem; font-size: 0.95rem }
 .buttons kbd { padding: 0.1rem 0.35rem; border: 1px solid #fff6; background: none; box-shadow: none; color: inherit; font-size: 0.72rem }
+
+@media (max-width: 48rem) {
+  .cue-card { gap: 0.4rem; padding: 0.8rem }
+  h2 { font-size: 1.4rem }
+  hgroup p { display: none }
+
+  /* The buttons go above the ribbons, where the keys can't cover them. */
+  .cue-card { grid-template-rows: none }
+  footer { grid-row: 2; gap: 0.2rem }
+  .buttons { flex: 1 1 100% }
+  .buttons button { flex: 1; min-height: 2.3rem; padding-inline: 0.3rem; font-size: 0.85rem }
+  .buttons kbd, .buttons :global(svg) { display: none }
+}

@@ -5,8 +5,8 @@
   flex-wrap: wrap;
   align-items: center;
   justify-content: space-between;
-  gap: 0.6rem 1rem;
-  padding: 0.85rem 1.1rem 1rem;
+  gap: 0.6rem;
+  padding: 0.85rem min(1.1rem, 1.2vw) 1rem;
   border-top: 4px solid var(--part);
   border-radius: 14px;
   background: color-mix(in oklab, var(--part) 11%, var(--night));
@@ -15,10 +15,10 @@
 h2 { margin: 0; color: var(--part); font-size: 1.4rem }
 
 .players { display: flex; margin-top: 0.3rem; padding: 2px; border-radius: 99px; background: #0005 }
-.players button { width: auto; min-height: 0; padding: 0.2rem 0.65rem; border-radius: 99px; font-size: 0.85rem; text-align: center }
+.players button { width: auto; min-height: 0; padding: 0.2rem min(0.65rem, 0.9vw); border-radius: 99px; font-size: 0.85rem; text-align: center }
 .players button[aria-pressed="true"] { background: var(--part); color: var(--ink); font-weight: 600 }
 
-.keys { display: flex; flex: 1 1 11rem; justify-content: end; gap: 0.45rem }
+.keys { display: flex; flex: 1 1 8rem; justify-content: end; gap: min(0.45rem, 0.5vw) }
 
 .keycap {
   display: grid;
@@ -43,3 +43,15 @@ h2 { margin: 0; color: var(--part); font-size: 1.4rem }
 .keycap span { font-size: 0.82rem }
 .filled .keycap[aria-pressed="false"] { background: #ffffff14; box-shadow: 0 5px 0 #0005; color: #fff9 }
 .keycap[aria-pressed="true"] { translate: 0 4px; background: var(--part); box-shadow: 0 1px 0 var(--part-dark), 0 0 22px var(--part) }
+
+@media (max-width: 48rem) {
+  .seats { position: sticky; bottom: 0; gap: 0.3rem; padding-block: 0.3rem; background: var(--night) }
+  .seat { gap: 0.35rem; padding: 0.3rem 0.25rem 0.6rem }
+  .who { display: grid; flex: 1; justify-items: center }
+  h2 { font-size: 1rem }
+  .players { margin: 0 }
+  .players button { padding-inline: 0.45rem; font-size: 0.75rem }
+  .keys { justify-content: center; gap: 2px }
+  .keycap { height: 3rem; border-radius: 8px }
+  .keycap b { font-size: 1rem }
+}

@@ -74,3 +74,15 @@ svg { position: absolute; inset: 0; width: 100%; height: 100%; overflow: visible
 }
 
 @keyframes beat { from { scale: 1.4 } }
+
+@media (max-width: 48rem) {
+  .sheet { --heading-width: 0rem; grid-auto-rows: auto; gap: 0 }
+  .ribbon { grid-template: auto 3.4rem 0.9rem / minmax(0, 1fr) }
+  .heading { display: flex; grid-row: auto; align-items: baseline; gap: 0.6rem }
+  .heading .timing { margin-left: auto }
+  h3, .points b { font-size: 1rem }
+  .bar { padding-left: 0.3rem; font-size: 0.75rem }
+  .bar b { font-size: 0.8rem }
+  .ink { stroke-width: 0.7rem }
+  .mark small { display: none }
+}

@@ -86,7 +86,7 @@ view Bar(part: Part, note: Note) {
   >
     <span>
       <b>{controls.keymap.key_for(Control { part, step: note.step }).label}</b>
-      <span class="step">" {step_name(part, note.step)}"</span>
+      " {step_name(part, note.step)}"
     </span>
   </span>
 }

@@ -5,7 +5,7 @@
   overflow: hidden;
   border-radius: 18px;
   background: #35193f;
-  box-shadow: 0 0 0 1px #ffffff14, 0 14px 40px #0006;
+  box-shadow: 0 0 0 1px #ffffff14;
 }
 
 svg { position: absolute; inset: 0; width: 100%; height: calc(100% - 1.5rem); overflow: visible }
@@ -56,4 +56,9 @@ figcaption {
 
 @media (prefers-reduced-motion: reduce) {
   .song, .confetti { display: none }
+}
+
+@media (max-width: 48rem) {
+  .theater { min-height: 11.5rem }
+  .valance { height: 18px }
 }

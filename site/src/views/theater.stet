@@ -21,7 +21,7 @@ fn caption(pose: Pose) -> Text {
 live is_alive = stage.verdict?.is_alive() else false
 
 live body = if @is_alive and stage.act == :resting and stage.pose == still {
-  Body { ..stage.body, life: 1.0, jaw: 0.3, smile: 1.0 }
+  Body { ..stage.body, life: 1.0, jaw: 0.7, smile: 1.0 }
 } else {
   stage.body
 }

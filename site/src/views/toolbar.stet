@@ -1,0 +1,63 @@
+// The buttons for sound, keys and help.
+import icons { Icon }
+import widgets/dialog
+import ../rules/verdict { star_points }
+import ../state/speaker
+import ../state/stage
+import ./key_chooser { KeyChooser }
+
+type Panel = keys | help
+
+pub view Toolbar() {
+  var open: Panel? = none
+
+  // The players' keys don't reach the page from a dialog, so nothing can go on behind one.
+  fn show(panel: Panel) {
+    stage.interrupt()
+    @open = panel
+  }
+
+  <div class="row toolbar">
+    <Tool
+      label={if speaker.is_muted { "Unmute" } else { "Mute" }}
+      icon={if speaker.is_muted { icons.volume_x } else { icons.volume_2 }}
+      on.click={speaker.toggle_mute()}
+    />
+    <Tool label="Change keys" icon={icons.keyboard} on.click={show(:keys)}/>
+    <Tool label="How to play" icon={icons.circle_question_mark} on.click={show(:help)}/>
+  </div>
+  match @open {
+    some(:keys) => <KeyChooser on.close={@open = none}/>
+    some(:help) => <Help on.close={@open = none}/>
+    none => {}
+  }
+}
+
+view Tool(label: Str, icon: icons.Drawing, ...button) {
+  <button class="ghost icon" aria-label={label} data-tip={label} ...><Icon name={icon}/></button>
+}
+
+view Help(on.close) {
+  <dialog.Dialog aria-label="How to play" on.close={on.close()}>
+    <h2>"How to play"</h2>
+    <ol>
+      <li>
+        <b>"Take a seat each. "</b>
+        "Breath makes the sound, Pitch gives it a note, and Mouth gives it a vowel. The page can fill any seat, but it earns no points."
+      </li>
+      <li><b>"Listen "</b> "to the card, and watch your own ribbon."</li>
+      <li>
+        <b>"Sing it back. "</b>
+        "After the count, hold each key for as long as its bar. Three people can choose any pace from half speed to double, as long as they agree. The page always keeps the card's pace."
+      </li>
+      <li>
+        <b>"See who led and who lagged. "</b>
+        "The arrows show how many milliseconds early or late you were, and a dot means on time."
+      </li>
+    </ol>
+    <p>
+      "A part earns a star at {star_points} points. Earn all three in one take, and the puppet comes alive."
+    </p>
+    <footer><button class="primary" on.click={on.close()}>"Got it"</button></footer>
+  </dialog.Dialog>
+}
