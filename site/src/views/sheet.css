@@ -77,7 +77,7 @@ svg { position: absolute; inset: 0; width: 100%; height: 100%; overflow: visible
 
 @media (max-width: 48rem) {
   .sheet { --heading-width: 0rem; grid-auto-rows: auto; gap: 0 }
-  .ribbon { grid-template: auto 3.4rem 0.9rem / minmax(0, 1fr) }
+  .ribbon { grid-template: auto 3rem 0.8rem / minmax(0, 1fr) }
   .heading { display: flex; grid-row: auto; align-items: baseline; gap: 0.6rem }
   .heading .timing { margin-left: auto }
   h3, .points b { font-size: 1rem }

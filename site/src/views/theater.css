@@ -59,6 +59,7 @@ figcaption {
 }
 
 @media (max-width: 48rem) {
-  .theater { min-height: 11.5rem }
+  .theater { min-height: 9rem }
+  figcaption { font-size: 0.9rem; line-height: 1.4rem }
   .valance { height: 18px }
 }

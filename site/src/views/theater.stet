@@ -28,7 +28,12 @@ live body = if @is_alive and stage.act == :resting and stage.pose == still {
 
 pub view Theater() {
   <figure class="theater">
-    <svg viewBox="-200 0 400 480" role="img" aria-label="The puppet">
+    <svg
+      viewBox="-200 0 400 480"
+      preserveAspectRatio="xMidYMax meet"
+      role="img"
+      aria-label="The puppet"
+    >
       <defs>
         <radialGradient id="spotlight">
           <stop offset="0" stop-color="#ffcf8a" stop-opacity="0.75"/>
