@@ -292,3 +292,21 @@ test "saved data that's damaged is ignored" {
   expect tab.texts(css(".breath .keycap b")) == ["S", "D", "F"]
   expect tab.attribute("Sigh", "data-tip") == "Best so far: Breath 0, Pitch 0, Mouth 0"
 }
+
+test "a wrong key is a missed cue, and empty seats get an offer of help" {
+  tab = open_tab("/")
+  perform(tab, [("f", 0, 720), ("s", 1440, 2640)])
+
+  // Breath hits its 96 ticks, and is let off 3 at each end of the 36 that it left out.
+  expect scores(tab)[0] == "Breath 76 of 100 On time, missed 1"
+  expect tab.attribute(css(".breath .missed"), "style") == "left: 37.5%;"
+  expect status(tab)
+    == "Still a little wooden. 76 of 300 points. The page can play Pitch and Mouth for you."
+}
+
+test "a faster sigh loses nothing, even on a screen that draws four frames a second" {
+  tab = open_tab("/")
+  tab.set_frame_rate(4)
+  perform(tab, whole_sigh.map(((key, from, to)) => (key, from / 2, to / 2)))
+  expect status(tab) == "It's alive! 300 of 300 points. You took 50% less time, which is fine."
+}

@@ -29,6 +29,7 @@ pub fn Take.next_pose(self, people: Pose) -> Pose {
 
 // Records the ticks before `tick` that are missing, during which the keys haven't changed.
 pub fn Take.record_until(edit self, tick: Int, people: Pose) {
+  claim @sung.size >= tick or @is_over()
   claim @cast == old @cast and @example == old @example
   claim @sung.size >= old @sung.size and @sung[..old @sung.size] == old @sung
   claim every pose in @sung[old @sung.size..] {

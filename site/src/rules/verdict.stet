@@ -9,7 +9,8 @@ import ./timing { Answer, answers }
 // A part that earns this many points earns a star.
 pub const star_points = 85
 
-pub data Ribbon { points: Percent, answers: List<Answer> }
+// `missed` has the ticks of the example whose cues got no answer.
+pub data Ribbon { points: Percent, answers: List<Answer>, missed: List<Int> }
 
 pub type Verdict {
   pub readonly attempt: Take,
@@ -17,7 +18,14 @@ pub type Verdict {
   pub readonly ribbons: Trio<Ribbon>,
 }
   // All three ribbons are judged with the same alignment.
-  claim every part: Part { @ribbons.of(part) == ribbon(@attempt, part, @alignment) }
+  claim every part: Part {
+    @ribbons.of(part).answers == answers(cues(@attempt.example, @attempt.sung, part), @alignment)
+  }
+  claim every part: Part {
+    if @attempt.cast.of(part) == :person {
+      @ribbons.of(part).points == accuracy(@attempt.example, @attempt.sung, part, @alignment)
+    }
+  }
   // A part that the page played earns no points.
   claim every part: Part {
     @attempt.cast.of(part) == :person or @ribbons.of(part).points == 0
@@ -31,12 +39,17 @@ pub fn Verdict.new(attempt: Take) -> Verdict {
 }
 
 fn ribbon(attempt: Take, part: Part, alignment: Alignment) -> Ribbon {
+  asked = cues(attempt.example, attempt.sung, part)
+  given = answers(asked, alignment)
   Ribbon {
     points: match attempt.cast.of(part) {
       :person => accuracy(attempt.example, attempt.sung, part, alignment)
       :page => 0
     },
-    answers: answers(cues(attempt.example, attempt.sung, part), alignment),
+    answers: given,
+    missed: asked
+      .filter(cue => not given.any(answer => answer.asked == cue.asked))
+      .map(cue => cue.asked.tick),
   }
 }
 

@@ -56,6 +56,7 @@ svg { position: absolute; inset: 0; width: 100%; height: 100%; overflow: visible
 .mark.early::before { left: -1px; clip-path: polygon(100% 0, 0 50%, 100% 100%) }
 .mark.late::before { right: -1px; clip-path: polygon(0 0, 100% 50%, 0 100%) }
 .mark small { position: absolute; top: 0.3rem; left: 50%; translate: -50%; color: inherit; font-size: 0.68rem; font-weight: 600; line-height: 1; white-space: nowrap }
+.missed { position: absolute; translate: -50%; font-weight: 700; line-height: 0.95rem; animation: appear 300ms }
 
 @keyframes appear { from { opacity: 0 } }
 

@@ -4,7 +4,7 @@ import ../rules/keymap { Control }
 import ../rules/parts { Part, step_name }
 import ../rules/phrase { Note, Phrase, notes }
 import ../rules/take { run_up }
-import ../rules/timing { Answer, timing }
+import ../rules/timing { Answer }
 import ../rules/verdict { Verdict, star_points }
 import ../state/controls
 import ../state/stage
@@ -60,6 +60,9 @@ view Ribbon(part: Part) {
         for answer in verdict.ribbons.of(part).answers key answer.asked.tick {
           <Mark answer={answer}/>
         }
+        for tick in verdict.ribbons.of(part).missed {
+          <span class="missed" style.left="{@timeline.example_x(F64(tick))}%">"×"</span>
+        }
       }
     </div>
   </div>
@@ -73,7 +76,7 @@ view Score(verdict: Verdict, part: Part) {
   } else {
     <p class="points">"The page: no points"</p>
   }
-  <p class="timing">{words.describe(timing(verdict.ribbons.of(part).answers))}</p>
+  <p class="timing">{words.describe(verdict.ribbons.of(part))}</p>
 }
 
 // One note of the example, with the key that plays it.

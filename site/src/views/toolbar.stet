@@ -52,7 +52,7 @@ view Help(on.close) {
       </li>
       <li>
         <b>"See who led and who lagged. "</b>
-        "The arrows show how many milliseconds early or late you were, and a dot means on time."
+        "The arrows show how many milliseconds early or late you were. A dot is on time, and a cross is a cue that was missed."
       </li>
     </ol>
     <p>

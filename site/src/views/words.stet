@@ -2,22 +2,24 @@
 import ../rules/parts { Part }
 import ../rules/phrase { notes }
 import ../rules/timing { Timing, timing }
-import ../rules/verdict { Verdict, star_points }
+import ../rules/verdict { Ribbon, Verdict, star_points }
 
-pub fn describe(overall: Timing) -> Text {
-  match overall {
-    :unanswered => "Missed every cue"
+pub fn describe(ribbon: Ribbon) -> Text {
+  overall: Text = match timing(ribbon.answers) {
+    :unanswered => return "Missed every cue"
     :on_time => "On time"
     :led(ms) => "Led by {ms} ms"
     :lagged(ms) => "Lagged by {ms} ms"
     :uneven => "Early and late"
   }
+
+  if ribbon.missed.is_empty() { overall } else { "{overall}, missed {ribbon.missed.size}" }
 }
 
 pub fn headline(verdict: Verdict) -> Str {
   people = verdict.people()
   weakest = people.map(part => verdict.points(part)).min() else return "The page sang alone."
-  if people.all(part => notes(verdict.attempt.sung, part).is_empty()) { return "Not a peep!" }
+  if silent_seats(verdict) == people { return "Not a peep!" }
   if verdict.is_alive() { return "It's alive!" }
   if weakest >= star_points { return "Beautifully done." }
   if weakest >= 60 { "Nearly breathing." } else { "Still a little wooden." }
@@ -32,6 +34,7 @@ pub fn summary(verdict: Verdict) -> Text {
     name_those(verdict, "led", overall => overall is :led(_)),
     name_those(verdict, "lagged", overall => overall is :lagged(_)),
     pace(verdict.alignment.stretch),
+    offer_to_fill(verdict),
   ]
     .filter(sentence => not sentence.is_empty())
     .join(" ")
@@ -39,8 +42,20 @@ pub fn summary(verdict: Verdict) -> Text {
 
 fn name_those(verdict: Verdict, verb: Str, fits: fn(Timing) -> Bool) -> Text {
   parts = Part.all.filter(part => fits(timing(verdict.ribbons.of(part).answers)))
-  if parts.is_empty() { "" } else { "{parts.map(part => part.title).join(" and ")} {verb}." }
+  if parts.is_empty() { "" } else { "{titles(parts)} {verb}." }
 }
+
+fn silent_seats(verdict: Verdict) -> List<Part> {
+  verdict.people().filter(part => notes(verdict.attempt.sung, part).is_empty())
+}
+
+fn offer_to_fill(verdict: Verdict) -> Text {
+  silent = silent_seats(verdict)
+  if silent.is_empty() or silent == verdict.people() { return "" }
+  "The page can play {titles(silent)} for you."
+}
+
+fn titles(parts: [Part]) -> Text { parts.map(part => part.title).join(" and ") }
 
 // A difference of a few percent isn't worth a remark.
 fn pace(stretch: Int) -> Text {
