@@ -16,6 +16,14 @@ fn key_down(event: KeyEvent) {
   if event.ctrl or event.meta or event.alt { return }
   speaker.wake()
   if event.key == "Escape" { return stage.stop() }
+
+  // Space is the main button's key, and still works if the focus has fallen off the buttons.
+  if event.key == " " and event.target_is_self {
+    event.prevent_default()
+    if not event.repeat { stage.sing() }
+    return
+  }
+
   control = controls.keymap.control_for(event.code) else return
   event.prevent_default()
   if not event.repeat { stage.press(control, event.time_stamp) }

@@ -310,3 +310,21 @@ test "a faster sigh loses nothing, even on a screen that draws four frames a sec
   perform(tab, whole_sigh.map(((key, from, to)) => (key, from / 2, to / 2)))
   expect status(tab) == "It's alive! 300 of 300 points. You took 50% less time, which is fine."
 }
+
+test "Space starts a take on arrival, after a dialog, and after its button has gone" {
+  tab = open_tab("/")
+  match each("arrival", "dialog", "gone") {
+    "arrival" => {}
+    "dialog" => {
+      tab.click("How to play")
+      tab.click("Got it")
+    }
+    else => {
+      perform(tab, sigh_pitch)
+      tab.press_in("Next card", "enter")
+    }
+  }
+
+  tab.press("space")
+  expect status(tab).starts_with("Get ready…")
+}

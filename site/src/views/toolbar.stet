@@ -17,6 +17,15 @@ pub view Toolbar() {
     @open = panel
   }
 
+  // The focus would go back to the toolbar, where Space would only open the dialog again.
+  action close() {
+    restart if running
+
+    @open = none
+    await next_draw()
+    Window.focus("sing")
+  }
+
   <div class="row toolbar">
     <Tool
       label={if speaker.is_muted { "Unmute" } else { "Mute" }}
@@ -27,8 +36,8 @@ pub view Toolbar() {
     <Tool label="How to play" icon={icons.circle_question_mark} on.click={show(:help)}/>
   </div>
   match @open {
-    some(:keys) => <KeyChooser on.close={@open = none}/>
-    some(:help) => <Help on.close={@open = none}/>
+    some(:keys) => <KeyChooser on.close={close()}/>
+    some(:help) => <Help on.close={close()}/>
     none => {}
   }
 }

@@ -1,0 +1,30 @@
+// These run in Chromium, with the real loudspeaker.
+import test_tabs { css, open_tab, role, wait }
+
+with test_tabs
+
+test "the voice starts up, and keeps going through a count-in and a mute" {
+  set_time_limit(120s)
+  tab = open_tab("/")
+  tab.click("Your turn")
+  tab.key_down("f")
+  wait(700ms)
+  tab.click("Mute")
+  wait(700ms)
+  tab.click("Unmute")
+  expect tab.count(role(:alert)) == 0
+}
+
+test "on a phone, all three ribbons show above the keys" {
+  set_time_limit(120s)
+  tab = open_tab("/")
+  tab.resize(390, 800)
+  lanes = tab.bounding_box(css(".mouth .lanes"))
+  expect lanes.y + lanes.height <= tab.bounding_box(css(".seats")).y
+  expect not tab.overflows_horizontally(css("html"))
+}
+
+test "nothing that's done at random breaks the page" {
+  set_time_limit(180s)
+  open_tab("/").run_random_steps(40)
+}
