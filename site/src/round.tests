@@ -1,0 +1,137 @@
+// Singing a card, and how it's judged and drawn.
+import test_tabs { css, open_tab, wait }
+import ./helpers {
+  Unplugged, heard, perform, scores, shifted, sigh_breath, sigh_mouth, sigh_pitch, status,
+  whole_sigh,
+}
+import ./state/speaker { Loudspeaker }
+
+with test_tabs, Loudspeaker = Unplugged {}
+
+test "three people who sing the sigh together bring the puppet to life" {
+  tab = open_tab("/")
+  perform(tab, whole_sigh)
+  expect status(tab) == "It's alive! 300 of 300 points."
+  expect scores(tab)
+    == ["Breath 100 of 100 On time", "Pitch 100 of 100 On time", "Mouth 100 of 100 On time"]
+  expect tab.count(css(".mark.met")) == 11 and tab.count(css(".starred")) == 3
+}
+
+test "the ribbons show who led and who lagged" {
+  tab = open_tab("/")
+  perform(tab, shifted(sigh_breath, -160) + sigh_pitch + shifted(sigh_mouth, 240))
+  expect status(tab) == "Nearly breathing. 265 of 300 points. Breath led. Mouth lagged."
+  expect scores(tab) == [
+    "Breath 85 of 100 Led by 160 ms",
+    "Pitch 100 of 100 On time",
+    "Mouth 80 of 100 Lagged by 240 ms",
+  ]
+  expect tab.texts(css(".breath .mark.early")) == List.filled(4, "160 early")
+  expect tab.texts(css(".mouth .mark.late")) == List.filled(3, "240 late")
+
+  // The sheet is 30 + 144 + 14 ticks wide, and Mouth changed keys at ticks 12, 84 and 144.
+  expect tab.attribute(css(".mouth .ink"), "d")
+    == "M 22.34 50 H 59.44 C 60.64 50 60.64 83 61.84 83 H 92.55"
+  expect tab.attribute(css(".mouth .mark:first-child"), "style") == "left: 15.96%; width: 6.38%;"
+}
+
+test "a slower sigh is lined up, and loses nothing" {
+  tab = open_tab("/")
+  perform(tab, whole_sigh.map(((key, from, to)) => (key, from * 3 / 2, to * 3 / 2)))
+  expect status(tab) == "It's alive! 300 of 300 points. You took 50% longer, which is fine."
+  expect tab.attribute(css(".mouth .ink"), "d")
+    == "M 17.05 50 H 56.75 C 57.95 50 57.95 83 59.15 83 H 92.05"
+}
+
+test "Space counts in from three, even after a click elsewhere, and silence earns nothing" {
+  tab = open_tab("/")
+  tab.click("Listen")
+  tab.press("space")
+  for count in ["3", "2", "1"] {
+    wait(100ms)
+    expect tab.texts(css(".count")) == [count]
+    wait(500ms)
+  }
+
+  wait(100ms)
+  expect tab.count(css(".count")) == 0 and status(tab).starts_with("Sing!")
+  wait(4s)
+  expect status(tab) == "Not a peep! 0 of 300 points."
+  expect scores(tab)[0] == "Breath 0 of 100 Missed every cue"
+}
+
+test "a take that's interrupted isn't judged" {
+  set_time_limit(120s)
+  tab = open_tab("/")
+  tab.click("Your turn")
+  wait(2s)
+  tab.key_down("f")
+  wait(300ms)
+  match each("escape", "card", "tempo", "listen", "leave") {
+    "escape" => tab.press("escape")
+    "card" => tab.click("Wow")
+    "tempo" => tab.click("Slowly")
+    "listen" => tab.click("Listen")
+    else => {
+      tab.hide()
+      tab.show()
+    }
+  }
+
+  tab.key_up("f")
+  wait(4s)
+  expect status(tab).starts_with("One voice") and scores(tab) == ["Breath", "Pitch", "Mouth"]
+  expect tab.attribute(css(".breath .ink"), "d") == ""
+}
+
+test "a take can be heard again as it was sung, and the next card starts clean" {
+  tab = open_tab("/")
+  perform(tab, [("s", 500, 1500), ("right", 1000, 1500)])
+  judged = status(tab)
+  tab.click("Hear yours")
+  wait(600ms)
+  expect heard(tab) == "Just air"
+  wait(500ms)
+  expect heard(tab) == "A whispered “ee”"
+  wait(400ms)
+  expect heard(tab) == "Not a sound" and status(tab) == judged
+  tab.click("Next card")
+  expect tab.texts(css(".cue-card h2")) == ["A question Wh-y-y?"]
+  expect scores(tab) == ["Breath", "Pitch", "Mouth"] and not tab.is_visible("Hear yours")
+}
+
+test "a wrong key is a missed cue, and empty seats get an offer of help" {
+  tab = open_tab("/")
+  perform(tab, [("f", 0, 720), ("s", 1440, 2640)])
+
+  // Breath hits its 96 ticks, and is let off 3 at each end of the 36 that it left out.
+  expect scores(tab)[0] == "Breath 76 of 100 On time, missed 1"
+  expect tab.attribute(css(".breath .missed"), "style") == "left: 37.5%;"
+  expect status(tab)
+    == "Still a little wooden. 76 of 300 points. The page can play Pitch and Mouth for you."
+}
+
+test "a faster sigh loses nothing, even on a screen that draws four frames a second" {
+  tab = open_tab("/")
+  tab.set_frame_rate(4)
+  perform(tab, whole_sigh.map(((key, from, to)) => (key, from / 2, to / 2)))
+  expect status(tab) == "It's alive! 300 of 300 points. You took 50% less time, which is fine."
+}
+
+test "Space starts a take on arrival, after a dialog, and after its button has gone" {
+  tab = open_tab("/")
+  match each("arrival", "dialog", "gone") {
+    "arrival" => {}
+    "dialog" => {
+      tab.click("How to play")
+      tab.click("Got it")
+    }
+    else => {
+      perform(tab, sigh_pitch)
+      tab.press_in("Next card", "enter")
+    }
+  }
+
+  tab.press("space")
+  expect status(tab).starts_with("Get ready…")
+}

@@ -1,0 +1,56 @@
+// Giving seats to the page.
+import test_tabs { css, open_tab, wait }
+import ./helpers { Unplugged, heard, lit_keys, perform, scores, sigh_pitch, status }
+import ./state/speaker { Loudspeaker }
+
+with test_tabs, Loudspeaker = Unplugged {}
+
+test "the page fills two seats, and only the person earns points" {
+  tab = open_tab("/")
+  tab.click("Page plays Breath")
+  tab.click("Page plays Mouth")
+  expect scores(tab) == ["Breath Sung by the page", "Pitch", "Mouth Sung by the page"]
+
+  // The S key is Breath's, so it does nothing.
+  perform(tab, sigh_pitch + [("s", 0, 1000)])
+  expect status(tab) == "Beautifully done. 100 of 100 points."
+  judged: List<Text> = [
+    "Breath The page: no points On time",
+    "Pitch 100 of 100 On time",
+    "Mouth The page: no points On time",
+  ]
+  expect scores(tab) == judged
+
+  // Sitting down afterward doesn't claim what the page sang.
+  tab.click("Person plays Breath")
+  expect scores(tab) == judged and status(tab) == "Beautifully done. 100 of 100 points."
+}
+
+test "the page can fill every seat, for no points" {
+  tab = open_tab("/")
+  for part in ["Breath", "Pitch", "Mouth"] { tab.click("Page plays {part}") }
+  perform(tab, [])
+  expect status(tab) == "The page sang alone. It earns no points, so take a seat below."
+  expect tab.count(css(".starred")) == 0
+}
+
+test "changing seats in the middle of a take drops it" {
+  tab = open_tab("/")
+  tab.click("Page plays Breath")
+  tab.click("Your turn")
+  wait(4s)
+  expect heard(tab) == "Just air"
+  tab.click("Person plays Breath")
+  wait(4s)
+  expect status(tab).starts_with("One voice")
+}
+
+test "between cards, the page joins in with a person, but not with its own keys" {
+  tab = open_tab("/")
+  tab.click("Page plays Breath")
+  tab.click("Page plays Mouth")
+  tab.key_down("f")
+  expect heard(tab) == "Not a sound"
+  tab.key_down("h")
+  expect lit_keys(tab) == ["full", "low", "ah"]
+}
