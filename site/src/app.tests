@@ -83,3 +83,30 @@ test "a slow demonstration lasts longer, and Escape stops it" {
   tab.press("escape")
   expect heard(tab) == "Not a sound"
 }
+
+test "the puppet's neck stretches for Pitch, and for nobody else" {
+  tab = open_tab("/")
+  tab.key_down("f")
+  tab.key_down("down")
+  wait(1s)
+  expect tab.attribute(css(".neck"), "height") == "28"
+  tab.key_down("k")
+  wait(2s)
+  expect tab.attribute(css(".neck"), "height") == "92"
+}
+
+test "a muted singer says so" {
+  tab = open_tab("/")
+  tab.click("Mute")
+  tab.key_down("f")
+  expect heard(tab) == "Just air (muted)"
+  tab.click("Unmute")
+  expect heard(tab) == "Just air"
+}
+
+test "the browser's shortcuts aren't played" {
+  tab = open_tab("/")
+  tab.key_down("ctrl")
+  tab.key_down("f")
+  expect lit_keys(tab).is_empty()
+}

@@ -17,6 +17,12 @@ pub fn status(tab: BrowserTab) -> Text { tab.texts(css(".cue-card [role=status]"
 // The points and the timing beside each ribbon.
 pub fn scores(tab: BrowserTab) -> List<Text> { tab.texts(css(".heading")) }
 
+// How far across the sheet the moving line is, as a percentage.
+pub fn pen_x(tab: BrowserTab) -> F64 {
+  style = tab.attribute(css(".pen"), "style") else panic("the pen has no style")
+  style.replace("left: ", "").replace("%;", "").to_float() else panic("that's not a percentage")
+}
+
 // A key, and the milliseconds after the count-in at which it goes down and comes up.
 pub type Hold = (Text, Int, Int)
 

@@ -1,7 +1,7 @@
 // Singing a card, and how it's judged and drawn.
 import test_tabs { css, open_tab, wait }
 import ./helpers {
-  Unplugged, heard, perform, scores, shifted, sigh_breath, sigh_mouth, sigh_pitch, status,
+  Unplugged, heard, pen_x, perform, scores, shifted, sigh_breath, sigh_mouth, sigh_pitch, status,
   whole_sigh,
 }
 import ./state/speaker { Loudspeaker }
@@ -26,6 +26,7 @@ test "the ribbons show who led and who lagged" {
     "Pitch 100 of 100 On time",
     "Mouth 80 of 100 Lagged by 240 ms",
   ]
+  expect tab.count(css(".starred")) == 2 and tab.count(css(".earned")) == 2
   expect tab.texts(css(".breath .mark.early")) == List.filled(4, "160 early")
   expect tab.texts(css(".mouth .mark.late")) == List.filled(3, "240 late")
 
@@ -134,4 +135,30 @@ test "Space starts a take on arrival, after a dialog, and after its button has g
 
   tab.press("space")
   expect status(tab).starts_with("Get ready…")
+}
+
+// The sigh's sheet is 176 ticks wide. Its first bars start at 17.05%, and its second at 37.5%.
+test "the line reaches each bar when it's due, in a demonstration and in a take" {
+  tab = open_tab("/")
+  (button, lead_in) = each(("Listen", 400ms), ("Your turn", 1800ms))
+  tab.click(button)
+  wait(lead_in)
+  expect pen_x(tab).is_near(17.05, 0.6)
+  wait(720ms)
+  expect pen_x(tab).is_near(37.5, 0.6)
+}
+
+test "the line follows a replay at the pace that it was sung" {
+  tab = open_tab("/")
+  perform(tab, whole_sigh.map(((key, from, to)) => (key, from / 2, to / 2)))
+  tab.click("Hear yours")
+  wait(400ms + 370ms)
+  expect pen_x(tab).is_near(37.5, 1.2)
+}
+
+test "changing the speed clears a verdict on the old example" {
+  tab = open_tab("/")
+  perform(tab, sigh_pitch)
+  tab.click("Slowly")
+  expect scores(tab) == ["Breath", "Pitch", "Mouth"]
 }

@@ -72,3 +72,11 @@ test "saved data that's damaged is ignored" {
   expect tab.texts(css(".breath .keycap b")) == ["S", "D", "F"]
   expect tab.attribute("Sigh", "data-tip") == "Best so far: Breath 0, Pitch 0, Mouth 0"
 }
+
+test "points go to the card that was sung" {
+  tab = open_tab("/")
+  tab.click("Question")
+  perform(tab, [("s", 0, 560), ("d", 560, 2000)])
+  expect tab.attribute("Question", "data-tip") == "Best so far: Breath 100, Pitch 0, Mouth 0"
+  expect tab.attribute("Sigh", "data-tip") == "Best so far: Breath 0, Pitch 0, Mouth 0"
+}

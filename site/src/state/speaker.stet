@@ -10,7 +10,7 @@ pub var is_unavailable = false
 
 var audio: AudioContext? = none
 
-live audible_pose: Pose = if @is_muted { still } else { stage.pose }
+pub live audible_pose: Pose = if @is_muted { still } else { stage.pose }
 
 pub fn toggle_mute() { @is_muted = not @is_muted }
 

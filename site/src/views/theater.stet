@@ -1,5 +1,6 @@
 // The little theater that the puppet stands in.
 import ../rules/parts { Part, Pose, rest, step_name, still }
+import ../state/speaker
 import ../state/stage
 import ../voice/body { Body }
 import ./puppet { Puppet }
@@ -50,7 +51,10 @@ pub view Theater() {
     <div class="curtain left"></div>
     <div class="curtain right"></div>
     <div class="valance"></div>
-    <figcaption>{caption(stage.pose)}</figcaption>
+    <figcaption>
+      {caption(stage.pose)}
+      if speaker.audible_pose != stage.pose { " (muted)" }
+    </figcaption>
   </figure>
 }
 
