@@ -62,4 +62,5 @@ figcaption {
   .theater { min-height: 9rem }
   figcaption { font-size: 0.9rem; line-height: 1.4rem }
   .valance { height: 18px }
+  .curtain { bottom: 1.4rem }
 }

@@ -42,7 +42,7 @@ pub view Theater() {
         </radialGradient>
       </defs>
       <ellipse cy="260" rx="230" ry="270" fill="url(#spotlight)" opacity={0.3 + 0.55 * @body.life}/>
-      <rect class="floor" x="-600" y="424" width="1200" height="400"/>
+      <rect class="floor" x="-1600" y="424" width="3200" height="400"/>
       <ellipse cy="446" rx="190" ry="26" fill="url(#spotlight)"/>
       <Puppet body={@body}/>
       <Song air={stage.body.air} life={stage.body.life}/>
