@@ -1,8 +1,8 @@
 // Singing a card, and how it's judged and drawn.
 import test_tabs { css, open_tab, wait }
 import ./helpers {
-  Unplugged, heard, pen_x, perform, scores, shifted, sigh_breath, sigh_mouth, sigh_pitch, status,
-  whole_sigh,
+  Hold, Unplugged, heard, pen_x, perform, scores, shifted, sigh_breath, sigh_mouth, sigh_pitch,
+  status, whole_sigh,
 }
 import ./state/speaker { Loudspeaker }
 
@@ -42,6 +42,18 @@ test "a slower sigh is lined up, and loses nothing" {
   expect status(tab) == "It's alive! 300 of 300 points. You took 50% longer, which is fine."
   expect tab.attribute(css(".mouth .ink"), "d")
     == "M 17.05 50 H 56.75 C 57.95 50 57.95 83 59.15 83 H 92.05"
+}
+
+test "a sneeze at half speed that starts half a second late is heard to its end" {
+  tab = open_tab("/")
+  tab.set_frame_rate(10)
+  tab.click("Sneeze")
+  breath: List<Hold> = [("s", 0, 480), ("d", 880, 1360), ("f", 1840, 2720)]
+  pitch: List<Hold> = [("h", 0, 480), ("j", 880, 1360), ("k", 2160, 2720)]
+  mouth: List<Hold> = [("down", 0, 1360), ("right", 1840, 2160), ("left", 2160, 2720)]
+  slowed = (breath + pitch + mouth).map(((key, from, to)) => (key, from * 2, to * 2))
+  perform(tab, shifted(slowed, 500))
+  expect status(tab) == "It's alive! 300 of 300 points. You took 100% longer, which is fine."
 }
 
 test "Space counts in from three, even after a click elsewhere, and silence earns nothing" {

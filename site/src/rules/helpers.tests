@@ -20,7 +20,7 @@ pub fn sing(example: Phrase, phrase: Phrase, cast: Cast = three_people) -> Take 
 // part late by some ticks.
 pub fn imitate(example: Phrase, late: Trio<Int> = on_time, stretch: Int = 100) -> Phrase {
   List.filled_by(
-    run_up + example.size * 3,
+    run_up + example.size * 4,
     tick => trio(
       part => level_at(example, part, ((tick - run_up - late.of(part)) * 100).floor_div(stretch))
     ),

@@ -8,6 +8,9 @@ pub const run_up = 30
 // A take that has lasted as long as the example ends after this many ticks with no key down.
 const closing_silence = 40
 
+// Playing for fewer ticks than this is taken for a slip of the finger, and not for the start.
+const firm_hold = 10
+
 // The slowest singing that's allowed for takes this many times as long as the example.
 pub const slowest = 2
 
@@ -39,15 +42,36 @@ pub fn Take.record_until(edit self, tick: Int, people: Pose) {
   while @sung.size < tick and not @is_over() { @sung.push(@next_pose(people)) }
 }
 
-// The upper limit ends a take even if a key is never let go.
+// Both waits are counted from when the people came in, since a late start is forgiven. The upper
+// limit ends a take even if a key is never let go.
 pub fn Take.is_over(self) -> Bool {
-  if @sung.size < run_up + @least_length() + closing_silence / 2 { return false }
-  if @sung.size >= run_up + @example.size * slowest + closing_silence { return true }
+  since_start = @sung.size - run_up - @late_start()
+  if since_start < @least_length() { return false }
+  if since_start >= @example.size * slowest + closing_silence { return true }
   @sung[max(0, @sung.size - closing_silence)..].all(pose => pose == still)
 }
 
 // A pause in the example mustn't be mistaken for the end, however slowly it's sung.
 fn Take.least_length(self) -> Int {
   last_pause = @example.find_last_where(pose => pose == still) else 0
-  max(@example.size, (last_pause + 1) * slowest)
+  max(@example.size, (last_pause + 1) * slowest) + closing_silence / 2
+}
+
+// How many ticks late the people came in. It's capped at the time that a silent take waits, so
+// that tapping can't put the end off forever.
+fn Take.late_start(self) -> Int {
+  due = entrance(@example, @cast, 0) else return 0
+  made = entrance(@sung, @cast, run_up) else return 0
+  (made - run_up - due).clamp(0, @least_length())
+}
+
+// The first tick, from `earliest` on, at which the people start to play and keep it up.
+fn entrance(phrase: [Pose], cast: Cast, earliest: Size) -> Int? {
+  for tick in earliest..=phrase.size - firm_hold {
+    if phrase[tick..tick + firm_hold].all(pose => combine(cast, pose, still) != still) {
+      return tick
+    }
+  }
+
+  none
 }

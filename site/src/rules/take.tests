@@ -1,9 +1,10 @@
-import ./cards { Card }
+import ./cards { Card, Tempo }
 import ./helpers { imitate, sing, three_people }
-import ./parts { Trio }
+import ./parts { Player, Trio, trio }
 import ./phrase { Note, notes }
 
 const sigh = Card.sigh.example(:natural)
+const sneeze = Card.sneeze.example(:natural)
 const everything: Pose = Trio { breath: 3, pitch: 3, mouth: 3 }
 
 test "the page sings its own seat after the run-up, whatever keys are held" {
@@ -32,6 +33,55 @@ test "a stuck key doesn't keep a take going" {
 test "no card's pause ends a take that's sung at half speed" (card: Card, is_slow: Bool) {
   example = card.example(if is_slow { :slow } else { :natural })
   expect sing(example, imitate(example, stretch: 200)).sung.size == 30 + example.size * 2 + 40
+}
+
+test "a late start is never cut short, at any pace" {
+  example = Card.all[each(0..9)].example(each(Tempo.natural, Tempo.slow))
+  for stretch in [50, 100, 170, 200] {
+    for late in [-run_up, 1, 25, 60, example.size + 19] {
+      phrase = imitate(example, trio(_ => late), stretch)
+      last_key = phrase.find_last_where(pose => pose != still) else panic("nothing was sung")
+      expect sing(example, phrase).sung.size >= last_key + 1 + 40
+    }
+  }
+}
+
+test "two people who start late at half speed are heard out, whoever has the third seat" {
+  example = Card.all[each(0..9)].example(:natural)
+  third = each(Part.breath, Part.pitch, Part.mouth)
+  for player in Player.all {
+    cast = trio(part => if part == third { player } else { Player.person })
+    phrase = imitate(example, trio(part => if part == third { 10_000 } else { 90 }), stretch: 200)
+    last_key = phrase.find_last_where(pose => pose != still) else panic("nothing was sung")
+    expect sing(example, phrase, cast).sung.size == last_key + 1 + 40
+  }
+}
+
+test "a tap on the count, or a key that's held before it, isn't taken for the start" {
+  var phrase = imitate(sneeze, trio(_ => 50), stretch: 200)
+  (from, to) = each((30, 39), (0, 30))
+  for tick in from..to { phrase[tick] = everything }
+  expect sing(sneeze, phrase).sung.size == 30 + 50 + 272 + 40
+}
+
+test "someone whose part comes in later isn't taken to have started late" {
+  gasp = Card.gasp.example(:natural)
+  cast: Cast = Trio { breath: :page, pitch: :person, mouth: :page }
+  expect sing(gasp, imitate(gasp), cast).sung.size == 30 + 108 + 40
+}
+
+// The sneeze lasts 136 ticks, and its pause ends at 92.
+test "a take waits until its card's pause would be over at half speed" {
+  expect sing(sneeze, imitate(sneeze)).sung.size == 30 + 184 + 20
+  expect sing(sneeze, imitate(sneeze, trio(_ => 25))).sung.size == 30 + 25 + 184 + 20
+}
+
+test "the upper limit moves with a late start, but not with one that's put off by tapping" {
+  stuck = List.filled(1000, everything)
+  expect sing(sigh, List.filled(30 + 100, still) + stuck).sung.size == 30 + 100 + 264 + 40
+
+  tapping = List.filled_by(30 + 250, tick => if tick % 20 == 0 { everything } else { still })
+  expect sing(sigh, tapping + stuck).sung.size == 30 + 152 + 264 + 40
 }
 
 test "an event from the past records nothing" {

@@ -14,6 +14,12 @@ test "a faithful copy earns full marks at any pace" {
   expect Part.all.all(part => timing(verdict.ribbons.of(part).answers) == :on_time)
 }
 
+test "a faithful copy earns full marks at half speed, even if it starts late" {
+  example = Card.all[each(0..9)].example(:natural)
+  late = each(25, 100)
+  expect Verdict(sing(example, imitate(example, trio(_ => late), stretch: 200))).total() == 300
+}
+
 test "the leader and the laggard are named, and only they lose points" {
   verdict = Verdict(sing(sigh, imitate(sigh, Trio { breath: -8, pitch: 0, mouth: 12 })))
   expect Part.all.map(part => timing(verdict.ribbons.of(part).answers))
