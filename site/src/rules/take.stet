@@ -23,7 +23,11 @@ pub type Take { pub readonly example: Phrase, pub readonly cast: Cast, pub reado
     }
   }
 
-pub fn Take.new(example: Phrase, cast: Cast) -> Take { Take { example, cast, sung: [] } }
+pub fn Take.new(example: Phrase, cast: Cast) -> Take {
+  claim result.example == example and result.cast == cast and result.sung.is_empty()
+
+  Take { example, cast, sung: [] }
+}
 
 // What the singer does next, if the people's keys are as in `people`.
 pub fn Take.next_pose(self, people: Pose) -> Pose {
@@ -33,6 +37,8 @@ pub fn Take.next_pose(self, people: Pose) -> Pose {
 // Records the ticks before `tick` that are missing, during which the keys haven't changed.
 pub fn Take.record_until(edit self, tick: Int, people: Pose) {
   claim @sung.size >= tick or @is_over()
+  claim @sung.size <= max(tick, old @sung.size)
+  claim if (old self).is_over() { @sung == old @sung }
   claim @cast == old @cast and @example == old @example
   claim @sung.size >= old @sung.size and @sung[..old @sung.size] == old @sung
   claim every pose in @sung[old @sung.size..] {
@@ -45,6 +51,15 @@ pub fn Take.record_until(edit self, tick: Int, people: Pose) {
 // Both waits are counted from when the people came in, since a late start is forgiven. The upper
 // limit ends a take even if a key is never let go.
 pub fn Take.is_over(self) -> Bool {
+  // No take is shorter than its example, and none goes on forever.
+  claim if result { @sung.size >= run_up + @example.size }
+  claim if @sung.size >= run_up + 4 * @example.size + 62 { result }
+
+  // Nobody is cut off, or denied 0.8 seconds of rest, within the time that half speed takes.
+  claim if result and @sung.size < run_up + 2 * @example.size + 40 {
+    every tick in @sung.size - 40..@sung.size { pose_at(@sung, tick) == still }
+  }
+
   since_start = @sung.size - run_up - @late_start()
   if since_start < @least_length() { return false }
   if since_start >= @example.size * slowest + closing_silence { return true }
@@ -67,11 +82,47 @@ fn Take.late_start(self) -> Int {
 
 // The first tick, from `earliest` on, at which the people start to play and keep it up.
 fn entrance(phrase: [Pose], cast: Cast, earliest: Size) -> Int? {
-  for tick in earliest..=phrase.size - firm_hold {
-    if phrase[tick..tick + firm_hold].all(pose => combine(cast, pose, still) != still) {
-      return tick
-    }
+  claim if result is some(tick) { tick >= earliest and is_kept_up(phrase, cast, tick) }
+  claim every tick in earliest..(result else phrase.size) { not is_kept_up(phrase, cast, tick) }
+
+  for tick in earliest..phrase.size {
+    if is_kept_up(phrase, cast, tick) { return tick }
   }
 
   none
+}
+
+fn is_kept_up(phrase: [Pose], cast: Cast, from: Int) -> Bool {
+  for tick in from..from + firm_hold {
+    if combine(cast, pose_at(phrase, tick), still) == still { return false }
+  }
+
+  true
+}
+
+// Three people who copy the example are heard to its end, at any pace from half speed to double,
+// as long as they start before the example would have ended. `start` is a tick of the take.
+pub proof fn a_copy_is_never_cut_short(attempt: Take, start: Size, stretch: Int) {
+  require every part: Part { attempt.cast.of(part) == :person }
+  require start < run_up + attempt.example.size + 20, 50 <= stretch <= 200
+
+  // The example opens with 0.4 seconds of singing, as every card does.
+  require every tick in 0..20 { pose_at(attempt.example, tick) != still }
+  require every tick, pose in attempt.sung {
+    pose == pose_at(attempt.example, ((tick - start) * 100).floor_div(stretch))
+  }
+
+  claim if attempt.is_over() {
+    (attempt.sung.size - start) * 100 >= attempt.example.size * stretch
+  }
+
+  (example, sung, cast) = (attempt.example, attempt.sung, attempt.cast)
+  prove is_kept_up(example, cast, 0)
+  prove entrance(example, cast, 0) == 0
+  prove every tick in 0..min(start, sung.size) { sung[tick] == still }
+  prove every tick in start..min(start + 10, sung.size) { sung[tick] != still }
+  if sung.size >= start + 10 {
+    prove is_kept_up(sung, cast, start)
+    prove attempt.late_start() >= start - run_up
+  }
 }
