@@ -57,6 +57,12 @@ pub fn Keymap.assign(edit self, control: Control, key: Key) {
     }
   }
 
+  claim every other: Control {
+    if other != control and (old self).key_for(other).code == key.code {
+      @key_for(other) == (old self).key_for(control)
+    }
+  }
+
   if @control_for(key.code) is some(holder) { @keys.swap(holder.position(), control.position()) }
   @keys[control.position()] = key
 }

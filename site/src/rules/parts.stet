@@ -61,6 +61,18 @@ pub fn combine(cast: Cast, people: Pose, page: Pose) -> Pose {
 
 // Between cards the page has nothing to follow, so it holds a middle key whenever a person plays.
 pub fn accompany(cast: Cast, people: Pose) -> Pose {
+  // A person's part is theirs alone, and the keys of a seat that the page has do nothing.
+  spec has_company = any part: Part { cast.of(part) == :person and people.of(part) != rest }
+  claim every part: Part {
+    if cast.of(part) == :person { result.of(part) == people.of(part) }
+  }
+
+  claim every part: Part {
+    if cast.of(part) == :page {
+      result.of(part) == if has_company { 2 } else { rest }
+    }
+  }
+
   is_playing = combine(cast, people, still) != still
   combine(cast, people, if is_playing { Trio { breath: 2, pitch: 2, mouth: 2 } } else { still })
 }
