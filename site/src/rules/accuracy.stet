@@ -16,7 +16,7 @@ pub fn accuracy(example: [Pose], sung: [Pose], part: Part, alignment: Alignment)
   first = min(0, alignment.place(0) / 100)
   last = max(example.size, alignment.place(sung.size) / 100)
   var hits: Size = 0, misses: Size = 0
-  for tick in first..last {
+  for tick in first..=last {
     match mark(example, part, tick, level_at(sung, part, alignment.take_tick(tick))) {
       :hit => hits += 1
       :miss => misses += 1

@@ -1,6 +1,8 @@
+import ./alignment { Stretch }
 import ./cards { Card }
 import ./helpers { imitate, on_time, sing, three_people }
-import ./parts { Cast, Pose, Step }
+import ./parts { Cast, Level, Pose, Step, still }
+import ./phrase { Phrase, level_at }
 import ./timing { timing }
 
 const sigh = Card.sigh.example(:natural)
@@ -74,4 +76,75 @@ test "any keys at all can be judged" (held: List<(Pose, u8)>, cast: Cast) {
   phrase = held.flat_map(((pose, ticks)) => List.filled(ticks % 40, pose))
   verdict = Verdict(sing(sigh, phrase, cast))
   expect verdict.total() <= 100 * verdict.people().size
+}
+
+test "a cue is missed or not by the alignment, and not by the count" {
+  // Breath leaves out its second key, and taps its first again after the end.
+  var sung = copy sigh
+  for tick in 36..72 { sung[tick].breath = 0 }
+  sung += List.filled(10, still) + List.filled(5, Trio { ..still, breath: 3 })
+
+  // Starting 40 ticks late puts both presses of that key out of reach of the count.
+  verdict = Verdict(sing(sigh, imitate(sung, trio(_ => 40))))
+  expect verdict.alignment == Alignment { start: 70, stretch: 100 }
+  expect Part.all.map(part => verdict.ribbons.of(part).missed) == [[36], [], []]
+  expect verdict.ribbons.breath.answers.map(answer => answer.tick) == [70, 142, 202]
+}
+
+// One player holds a level, from a tick of the take and for some ticks, in place of the right one.
+data Slip { part: Part, level: Level, from: u8, ticks: u8 }
+
+fn with_slips(take phrase: Phrase, slips: [Slip]) -> Phrase {
+  for slip in slips {
+    for tick in Int(slip.from)..Int(slip.from) + slip.ticks % 40 {
+      phrase[tick].of(slip.part) = slip.level
+    }
+  }
+
+  phrase
+}
+
+// The README's rule for points, which looks at every tick within 60 ms.
+fn plain_points(verdict: Verdict, part: Part) -> Int {
+  var right = 0, counted = 0
+  for tick in -1500..1500 {
+    held = level_at(verdict.attempt.sung, part, verdict.alignment.take_tick(tick))
+    allowed = List.filled_by(7, i => level_at(verdict.attempt.example, part, tick - 3 + i))
+    if held != 0 and allowed.has(held) { right += 1 }
+    if held != 0 or allowed.all(level => level != 0 and level == allowed[0]) { counted += 1 }
+  }
+
+  100 * right / counted
+}
+
+test "a take with slips in it gets the plain rule's points, and one mark for each cue" (
+  card: Card,
+  slips: List<Slip>,
+  stretch: Stretch,
+  late: u8,
+) {
+  set_time_limit(120s)
+  example = card.example(:natural)
+  phrase = with_slips(imitate(example, trio(_ => Int(late % 80) - 30), stretch), slips)
+  verdict = Verdict(sing(example, phrase))
+  for part in Part.all {
+    expect verdict.points(part) == plain_points(verdict, part)
+
+    // The example has a cue wherever its level changes.
+    Ribbon { answers: given, missed, .. } = verdict.ribbons.of(part)
+    changes = List
+      .filled_by(example.size + 1, tick => tick)
+      .filter(tick => level_at(example, part, tick) != level_at(example, part, tick - 1))
+    expect (given.map(answer => answer.asked.tick) + missed).sorted() == changes
+
+    // No move answers two cues.
+    expect Set.of(given.map(answer => (answer.asked.gesture, answer.tick))).size == given.size
+  }
+}
+
+test "a key that's still down when the take is ended counts to the last tick" {
+  laugh = Card.laugh.example(:natural)
+  stuck = Slip { part: :pitch, level: 1, from: 247, ticks: 31 }
+  verdict = Verdict(sing(laugh, with_slips(imitate(laugh, trio(_ => -3), stretch: 178), [stuck])))
+  expect verdict.points(:pitch) == 85
 }
