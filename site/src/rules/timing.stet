@@ -13,6 +13,22 @@ pub fn Answer.is_on_time(self) -> Bool { @late_ms.abs() <= grace * tick_ms }
 
 // Leaves out the cues that were missed.
 pub fn answers(cues: [Cue], alignment: Alignment) -> List<Answer> {
+  // Each answer is a move that the player made, and is as late as the alignment says.
+  claim every answer in result {
+    any cue in cues { cue.asked == answer.asked and cue.made.has(answer.tick) }
+  }
+
+  claim every answer in result {
+    answer.late_ms == (answer.tick - alignment.take_tick(answer.asked.tick)) * 20
+  }
+
+  // A cue that's played right on time is always answered.
+  claim every cue in cues {
+    if cue.made.has(alignment.take_tick(cue.asked.tick)) {
+      result.any(answer => answer.asked == cue.asked)
+    }
+  }
+
   cues.filter_map(cue => {
     tick = try answering_tick(cue, cues, alignment)
     Answer {
@@ -45,6 +61,14 @@ pub fn timing(given: [Answer]) -> Timing {
   // Nobody is blamed for something that they never did.
   claim if result is :led(_) { given.any(answer => answer.late_ms < 0) }
   claim if result is :lagged(_) { given.any(answer => answer.late_ms > 0) }
+
+  // Someone who's always within 60 ms is on time, and someone who never is isn't.
+  claim (result == :unanswered) == given.is_empty()
+  claim if not given.is_empty() and given.all(answer => answer.late_ms.abs() <= 60) {
+    result == :on_time
+  }
+
+  claim if given.all(answer => answer.late_ms.abs() > 60) { result != :on_time }
 
   if given.is_empty() { return :unanswered }
   allowed_ms = grace * tick_ms

@@ -23,6 +23,8 @@ pub fn Trophy.after(self, verdict: Verdict) -> Trophy {
     best(result, part) == max(best(self, part), verdict.points(part))
   }
 
+  claim result.came_alive == (@came_alive or verdict.is_alive())
+
   // The page can't win anything for anyone.
   claim every part: Part {
     if verdict.attempt.cast.of(part) == :page {

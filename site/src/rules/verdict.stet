@@ -1,7 +1,7 @@
 // The judgment of a finished take.
 import ./accuracy { Percent, accuracy }
 import ./alignment { Alignment, align }
-import ./moves { cues }
+import ./moves { Cue, cues }
 import ./parts { Part, Player, Trio, trio }
 import ./take { Take }
 import ./timing { Answer, answers }
@@ -26,19 +26,45 @@ pub type Verdict {
       @ribbons.of(part).points == accuracy(@attempt.example, @attempt.sung, part, @alignment)
     }
   }
+  // The cues that are marked as missed are just those that this alignment left unanswered.
+  claim every part: Part {
+    @ribbons.of(part).missed == unanswered(cues(@attempt.example, @attempt.sung, part), @alignment)
+  }
   // A part that the page played earns no points.
   claim every part: Part {
     @attempt.cast.of(part) == :person or @ribbons.of(part).points == 0
   }
 
+spec fn unanswered(asked: [Cue], alignment: Alignment) -> [Int] {
+  asked
+    .filter(cue => not answers(asked, alignment).any(answer => answer.asked == cue.asked))
+    .map(cue => cue.asked.tick)
+}
+
+pub proof fn no_cue_goes_unmarked(verdict: Verdict, part: Part) {
+  spec asked = cues(verdict.attempt.example, verdict.attempt.sung, part)
+  spec marks = verdict.ribbons.of(part)
+  claim every cue in asked {
+    marks.missed.has(cue.asked.tick) or marks.answers.any(answer => answer.asked == cue.asked)
+  }
+}
+
 pub fn Verdict.new(attempt: Take) -> Verdict {
   claim result.attempt == attempt
+  claim result.alignment == align(attempt.example, attempt.sung)
 
   alignment = align(attempt.example, attempt.sung)
   Verdict { attempt, alignment, ribbons: trio(part => ribbon(attempt, part, alignment)) }
 }
 
 fn ribbon(attempt: Take, part: Part, alignment: Alignment) -> Ribbon {
+  // Nobody is said to have missed a cue that wasn't asked of them, or that they played on the tick.
+  claim every tick in result.missed {
+    any cue in cues(attempt.example, attempt.sung, part) {
+      cue.asked.tick == tick and not cue.made.has(alignment.take_tick(tick))
+    }
+  }
+
   asked = cues(attempt.example, attempt.sung, part)
   given = answers(asked, alignment)
   Ribbon {
@@ -69,6 +95,7 @@ pub fn Verdict.total(self) -> Int {
 
 // The singer comes alive when all three parts earn a star in the same take.
 pub fn Verdict.is_alive(self) -> Bool {
+  claim result == (every part: Part { @points(part) >= 85 })
   claim if result {
     every part: Part { @attempt.cast.of(part) == :person }
   }
