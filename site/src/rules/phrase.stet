@@ -16,6 +16,10 @@ pub fn level_at(phrase: [Pose], part: Part, tick: Int) -> Level { pose_at(phrase
 pub data Note { step: Step, from: Int, to: Int }
 
 pub fn notes(phrase: [Pose], part: Part) -> List<Note> {
+  // The notes are in order, and none overlaps the next.
+  claim every note in result { 0 <= note.from < note.to <= phrase.size }
+  claim every i in 1..result.size { result[i - 1].to <= result[i].from }
+
   var found = List<Note>(), from = 0
   for tick, pose in phrase {
     level = pose.of(part)

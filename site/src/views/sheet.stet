@@ -51,7 +51,7 @@ view Ribbon(part: Part) {
     </div>
     <div class="lanes">
       <svg viewBox="0 0 100 100" preserveAspectRatio="none" aria-hidden="true">
-        <path class="ink" d={@timeline.path(notes(@sung, part))}/>
+        <path class="ink" d={@timeline.path(@sung, part)}/>
       </svg>
       for note in @asked key note.from { <Bar part={part} note={note}/> }
     </div>
