@@ -1,5 +1,6 @@
 // Ways for the page tests to play the page and read it back.
 import test_tabs { BrowserTab, css, wait }
+import ./rules/parts { Part }
 import ./state/speaker { Loudspeaker }
 
 pub data Unplugged {}
@@ -23,6 +24,14 @@ pub fn pen_x(tab: BrowserTab) -> F64 {
   style.replace("left: ", "").replace("%;", "").to_float() else panic("that's not a percentage")
 }
 
+// How far across the sheet each ribbon starts, as a percentage.
+pub fn ink_starts(tab: BrowserTab) -> List<F64> {
+  Part.all.map(part => {
+    path = tab.attribute(css(".{part.name} .ink"), "d") else panic("the ink has no path")
+    path.words().list()[1].to_float() else panic("that's not a number")
+  })
+}
+
 // A key, and the milliseconds after the count-in at which it goes down and comes up.
 pub type Hold = (Text, Int, Int)
 
@@ -36,8 +45,8 @@ pub fn shifted(holds: [Hold], ms: Int) -> List<Hold> {
   holds.map(((key, from, to)) => (key, from + ms, to + ms))
 }
 
-// Starts a take, plays it, and waits until its ribbons are lined up.
-pub fn perform(tab: BrowserTab, holds: [Hold]) {
+// Starts a take, and plays it until its last key comes up.
+pub fn play(tab: BrowserTab, holds: [Hold]) {
   tab.click(css("#sing"))
   var now = -1800
   moves = holds.flat_map(((key, from, to)) => [(from, true, key), (to, false, key)]).sorted()
@@ -46,7 +55,11 @@ pub fn perform(tab: BrowserTab, holds: [Hold]) {
     now = time
     if is_down { tab.key_down(key) } else { tab.key_up(key) }
   }
+}
 
+// Plays a take, and waits until its ribbons are lined up.
+pub fn perform(tab: BrowserTab, holds: [Hold]) {
+  play(tab, holds)
   while not tab.is_visible("Try again") { wait(500ms) }
   wait(1s)
 }

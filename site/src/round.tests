@@ -1,8 +1,8 @@
 // Singing a card, and how it's judged and drawn.
-import test_tabs { css, open_tab, wait }
+import test_tabs { becomes_true, css, open_tab, wait }
 import ./helpers {
-  Hold, Unplugged, heard, pen_x, perform, scores, shifted, sigh_breath, sigh_mouth, sigh_pitch,
-  status, whole_sigh,
+  Hold, Unplugged, heard, ink_starts, pen_x, perform, play, scores, shifted, sigh_breath,
+  sigh_mouth, sigh_pitch, status, whole_sigh,
 }
 import ./state/speaker { Loudspeaker }
 
@@ -42,6 +42,24 @@ test "a slower sigh is lined up, and loses nothing" {
   expect status(tab) == "It's alive! 300 of 300 points. You took 50% longer, which is fine."
   expect tab.attribute(css(".mouth .ink"), "d")
     == "M 17.05 50 H 56.75 C 57.95 50 57.95 83 59.15 83 H 92.05"
+}
+
+test "every take's ribbons slide into place together, and only then get their marks" {
+  tab = open_tab("/")
+  for _ in 0..2 {
+    // As it's sung, the sheet is 30 + 157 + 14 ticks wide, and the ribbons start at tick 25.
+    play(tab, shifted(whole_sigh, 500))
+    expect ink_starts(tab) == [27.36, 27.36, 27.36]
+    expect becomes_true(1s, () => tab.is_visible("Try again"))
+    expect ink_starts(tab).all(x => x.is_near(27.36, 0.1)) and tab.count(css(".mark")) == 0
+
+    // Halfway, it's 30 + 144.5 + 14 wide, and they start at 12.5.
+    wait(400ms)
+    expect ink_starts(tab).all(x => x.is_near(22.55, 0.7)) and tab.count(css(".mark")) == 0
+
+    wait(450ms)
+    expect ink_starts(tab) == [17.05, 17.05, 17.05] and tab.count(css(".mark.met")) == 11
+  }
 }
 
 test "a sneeze at half speed that starts half a second late is heard to its end" {
