@@ -39,7 +39,7 @@ html, body, body > .dark { background: var(--night); outline: none }
   color: var(--paper);
 }
 
-.house > header, .house > .seats, .house > .alert { grid-column: 1 / -1 }
+.house > header, .house > .seats { grid-column: 1 / -1 }
 .house > header { display: flex; flex-wrap: wrap; align-items: center; gap: 0.5rem 1rem }
 
 h1, h2 { font-family: var(--font-heading) }

@@ -58,11 +58,6 @@ view Page() {
       <Theater/>
       <CueCard/>
       <Seats/>
-      if speaker.is_unavailable {
-        <p class="alert warning" role="alert">
-          "This browser won't play the singer's voice here. You can still play by the ribbons."
-        </p>
-      }
     </main>
     <tooltips.Tooltips/>
   </div>

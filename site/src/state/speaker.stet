@@ -37,7 +37,13 @@ action start_audio() {
     return
   }
 
-  if @audio is none { @audio = AudioContext(latency_hint: :interactive) }
+  if @audio is none {
+    @audio = AudioContext(latency_hint: :interactive) catch _ {
+      @is_unavailable = true
+      return
+    }
+  }
+
   context = @audio else return
   await context.resume() catch _ { @is_unavailable = true }
 }

@@ -30,6 +30,8 @@ svg { position: absolute; inset: 0; width: 100%; height: calc(100% - 1.5rem); ov
   filter: drop-shadow(0 4px 5px #0007);
 }
 
+.alert { position: absolute; inset: 0.5rem 0.5rem auto; margin: 0; padding: 0.4rem 0.7rem; font-size: 0.875rem }
+
 figcaption {
   position: absolute;
   inset: auto 0 0;
@@ -59,6 +61,7 @@ figcaption {
 }
 
 @media (max-width: 48rem) {
+  .alert { inset: auto 0 1.4rem; padding-block: 0.15rem; border-radius: 0; font-size: 0.75rem }
   .theater { min-height: 9rem }
   figcaption { font-size: 0.9rem; line-height: 1.4rem }
   .valance { height: 18px }

@@ -51,6 +51,12 @@ pub view Theater() {
     <div class="curtain left"></div>
     <div class="curtain right"></div>
     <div class="valance"></div>
+    // This appears during the first click, so it lies over the stage and moves no button.
+    if speaker.is_unavailable {
+      <p class="alert warning" role="alert">
+        "This browser won't play the singer's voice here. You can still play by the ribbons."
+      </p>
+    }
     <figcaption>
       {caption(stage.pose)}
       if speaker.audible_pose != stage.pose { " (muted)" }
