@@ -15,6 +15,25 @@ test "the voice starts up, and keeps going through a count-in and a mute" {
   expect tab.count(role(:alert)) == 0
 }
 
+test "Slowly can be switched on and off again, by its switch, its label or the keyboard" {
+  set_time_limit(120s)
+  tab = open_tab("/")
+  way = each("switch", "label", "keyboard")
+  for is_slow in [true, false, true] {
+    match way {
+      "switch" => tab.click("Slowly")
+      "label" => tab.click(css("label"))
+      else => tab.press_in("Slowly", "space")
+    }
+
+    // The first bar starts 30 ticks into a sheet that's 242 ticks wide if it's slow, or else 176.
+    style = tab.attribute(css(".bar", text: "F big"), "style") else panic("the bar has no style")
+    expect style.contains(if is_slow { "left: 12.4%" } else { "left: 17.05%" })
+    expect tab.is_checked("Slowly") == is_slow
+    expect tab.is_focused(css("#sing")) == (way != "keyboard")
+  }
+}
+
 test "on a phone, all three ribbons show above the keys" {
   set_time_limit(120s)
   tab = open_tab("/")

@@ -12,12 +12,13 @@ pub view CueCard() {
         <h2>"{stage.card.title} " <q>{stage.card.sound}</q></h2>
         <p>{stage.card.scene}</p>
       </hgroup>
+      // A click moves the focus before any change is reported, which would undo switching this off.
       <label>
         <input
           type="checkbox"
           role="switch"
           checked={stage.tempo == :slow}
-          on.change={stage.set_slow(checked)}
+          on.click={stage.set_slow(stage.tempo != :slow)}
         />
         "Slowly"
       </label>
