@@ -21,6 +21,31 @@ test "the voice fills out as each player joins in" {
   expect heard(tab) == "Just air"
 }
 
+test "each of the nine keys works one control, and letting it go leaves the others down" {
+  tab = open_tab("/")
+  keys = ["s", "d", "f", "h", "j", "k", "left", "down", "right"]
+  names = ["soft", "full", "big", "low", "mid", "high", "oo", "ah", "ee"]
+  for i, key in keys {
+    tab.key_down(key)
+    expect lit_keys(tab).last() == names[i]
+    expect lit_keys(tab).size == i / 3 + 1
+  }
+
+  for key in ["f", "k", "right"] { tab.key_up(key) }
+  expect lit_keys(tab) == ["full", "mid", "ah"]
+  for key in ["d", "j", "down"] { tab.key_up(key) }
+  expect lit_keys(tab) == ["soft", "low", "oo"]
+}
+
+test "letting go of Command lets go of every key, since a Mac may not have reported them" {
+  tab = open_tab("/")
+  tab.key_down("f")
+  tab.key_down("meta")
+  expect lit_keys(tab) == ["big"]
+  tab.key_up("meta")
+  expect lit_keys(tab).is_empty()
+}
+
 test "a key that repeats doesn't take over from a newer one" {
   tab = open_tab("/")
   tab.key_down("h")

@@ -36,6 +36,16 @@ test "the ribbons show who led and who lagged" {
   expect tab.attribute(css(".mouth .mark:first-child"), "style") == "left: 15.96%; width: 6.38%;"
 }
 
+test "a player who's early and then late is said neither to have led nor to have lagged" {
+  tab = open_tab("/")
+  perform(tab, sigh_breath + sigh_pitch + [("down", -200, 1440), ("left", 1440, 2840)])
+  expect tab.texts(css(".mouth .mark")) == ["200 early", "", "200 late"]
+
+  // Mouth hits its 132 ticks and 3 more at each end, and misses the other 7 at each end.
+  expect scores(tab)[2] == "Mouth 90 of 100 Early and late"
+  expect status(tab) == "It's alive! 290 of 300 points."
+}
+
 test "a slower sigh is lined up, and loses nothing" {
   tab = open_tab("/")
   perform(tab, whole_sigh.map(((key, from, to)) => (key, from * 3 / 2, to * 3 / 2)))

@@ -1,7 +1,8 @@
 // The dialogs, and what's kept after a reload.
 import test_tabs { css, open_tab }
 import ./helpers {
-  Unplugged, heard, lit_keys, perform, shifted, sigh_mouth, sigh_pitch, status, whole_sigh,
+  Hold, Unplugged, heard, lit_keys, perform, shifted, sigh_breath, sigh_mouth, sigh_pitch, status,
+  whole_sigh,
 }
 import ./state/speaker { Loudspeaker }
 
@@ -38,6 +39,18 @@ test "a player can take another's key, and the two swap for good" {
   expect tab.texts(css(".breath .bar")) == ["K big", "D full", "S soft"]
   tab.key_down("k")
   expect lit_keys(tab) == ["big"]
+}
+
+test "two keys that have swapped score for their new players" {
+  tab = open_tab("/")
+  tab.click("Change keys")
+  tab.click("Change Pitch's “high”")
+  tab.press("down")
+  tab.click("Done")
+  expect tab.texts(css(".keycap b")) == ["S", "D", "F", "H", "J", "↓", "←", "K", "→"]
+  pitch: List<Hold> = [("down", 0, 720), ("j", 720, 1440), ("h", 1440, 2160)]
+  perform(tab, sigh_breath + pitch + [("k", 0, 1440), ("left", 1440, 2640)])
+  expect status(tab) == "It's alive! 300 of 300 points."
 }
 
 test "the page's own keys can't be chosen, and the keys can be reset" {
