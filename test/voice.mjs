@@ -151,11 +151,15 @@ await runTests({
     assert.deepEqual(muted.filter(sound => !silence(sound) || sound.latelyHertz !== 0), []);
   },
 
-  async "leaving the window stops the voice"(open) {
+  async "leaving the window stops the voice, and so does hiding it"(open) {
     const tab = await open(eavesdrop);
-    await tab.keyDown("f", "j");
-    await hear(tab, "a hum", mid);
-    await tab.run(() => window.dispatchEvent(new Event("blur")));
-    await hear(tab, "silence", silence);
+    const blur = () => window.dispatchEvent(new Event("blur"));
+    const hide = () => document.dispatchEvent(new Event("visibilitychange", { bubbles: true }));
+    for (const leave of [blur, hide]) {
+      await tab.keyDown("f", "j");
+      await hear(tab, "a hum", mid);
+      await tab.run(leave);
+      await hear(tab, `silence after a ${leave.name}`, silence);
+    }
   },
 });

@@ -54,6 +54,32 @@ test "a slower sigh is lined up, and loses nothing" {
     == "M 17.05 50 H 56.75 C 57.95 50 57.95 83 59.15 83 H 92.05"
 }
 
+test "marks and crosses are drawn by the alignment too" {
+  tab = open_tab("/")
+  holds = [("f", 0, 720), ("s", 1440, 2640)] + sigh_pitch + shifted(sigh_mouth, 160)
+  perform(tab, shifted(holds.map(((key, from, to)) => (key, from * 3 / 2, to * 3 / 2)), 400))
+
+  // The sheet is 30 + 140 + 14 ticks wide. Breath missed tick 36, and Mouth came in 8 after tick 0.
+  expect tab.attribute(css(".breath .missed"), "style") == "left: 35.87%;"
+  expect tab.attribute(css(".mouth .mark:first-child"), "style") == "left: 16.3%; width: 4.35%;"
+  expect tab.texts(css(".mouth .mark")) == List.filled(3, "240 late")
+}
+
+test "a slip of 60 ms is on time and free, and one of 80 ms is neither" {
+  tab = open_tab("/")
+  perform(tab, shifted(sigh_breath, -60) + sigh_pitch + shifted(sigh_mouth, 80))
+  expect tab.count(css(".breath .mark.met")) == 4 and tab.count(css(".mouth .mark.late")) == 3
+  expect scores(tab)[0] == "Breath 100 of 100 On time"
+  expect scores(tab)[2] == "Mouth 97 of 100 Lagged by 80 ms"
+}
+
+test "a key counts from when it moved, and not from the next frame or the last" {
+  tab = open_tab("/")
+  tab.set_frame_rate(2)
+  perform(tab, sigh_breath + sigh_pitch + [("down", 140, 1440), ("left", 1440, 2860)])
+  expect tab.texts(css(".mouth .mark")) == ["140 late", "", "220 late"]
+}
+
 test "every take's ribbons slide into place together, and only then get their marks" {
   tab = open_tab("/")
   for _ in 0..2 {

@@ -26,6 +26,27 @@ test "the page fills two seats, and only the person earns points" {
   expect scores(tab) == judged and status(tab) == "Beautifully done. 100 of 100 points."
 }
 
+test "a seat's keys don't change what's heard while the page sings it" {
+  tab = open_tab("/")
+  tab.click("Page plays Breath")
+  (button, expected): (Text, List<Text>) =
+    each(("Your turn", ["big", "low"]), ("Listen", ["big", "high", "ah"]))
+  tab.click(button)
+  tab.key_down("s")
+  tab.key_down("h")
+  wait(if button == "Listen" { 700ms } else { 2100ms })
+  expect lit_keys(tab) == expected
+}
+
+test "with Slowly on, the page's seats keep the slow card's time" {
+  tab = open_tab("/")
+  tab.click("Slowly")
+  tab.click("Page plays Breath")
+  tab.click("Page plays Mouth")
+  perform(tab, sigh_pitch.map(((key, from, to)) => (key, from * 3 / 2, to * 3 / 2)))
+  expect status(tab) == "Beautifully done. 100 of 100 points."
+}
+
 test "the page can fill every seat, for no points" {
   tab = open_tab("/")
   for part in ["Breath", "Pitch", "Mouth"] { tab.click("Page plays {part}") }

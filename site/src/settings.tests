@@ -72,6 +72,7 @@ test "opening a dialog stops the take, and lets go of the keys" {
   tab.click("Your turn")
   tab.key_down("f")
   tab.click("How to play")
+  expect heard(tab) == "Not a sound"
   tab.key_up("f")
   tab.click("Got it")
   expect heard(tab) == "Not a sound" and status(tab).starts_with("One voice")
