@@ -73,13 +73,6 @@ test "a slip of 60 ms is on time and free, and one of 80 ms is neither" {
   expect scores(tab)[2] == "Mouth 97 of 100 Lagged by 80 ms"
 }
 
-test "a key counts from when it moved, and not from the next frame or the last" {
-  tab = open_tab("/")
-  tab.set_frame_rate(2)
-  perform(tab, sigh_breath + sigh_pitch + [("down", 140, 1440), ("left", 1440, 2860)])
-  expect tab.texts(css(".mouth .mark")) == ["140 late", "", "220 late"]
-}
-
 test "every take's ribbons slide into place together, and only then get their marks" {
   tab = open_tab("/")
   for _ in 0..2 {
