@@ -31,6 +31,13 @@ pub fn Take.new(example: Phrase, cast: Cast) -> Take {
 
 // What the singer does next, if the people's keys are as in `people`.
 pub fn Take.next_pose(self, people: Pose) -> Pose {
+  claim every part: Part {
+    result.of(part) == match @cast.of(part) {
+      :person => people.of(part)
+      :page => pose_at(@example, @sung.size - run_up).of(part)
+    }
+  }
+
   combine(@cast, people, pose_at(@example, @sung.size - run_up))
 }
 

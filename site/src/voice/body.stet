@@ -1,5 +1,5 @@
 // The singer's body, which glides after the keys. It's both heard and drawn.
-import ../rules/parts { Pose, rest }
+import ../rules/parts { Part, Pose, rest }
 
 // Breath moves only `air`, Pitch only `tone` and `height`, and Mouth only `jaw` and `smile`. Each
 // runs from 0 to 1.
@@ -36,6 +36,31 @@ pub fn Body.follow(edit self, pose: Pose, seconds: F64) {
 
   is_whole = pose.breath != rest and has_pitch and pose.mouth != rest
   @life = glide(@life, if is_whole { 1.0 } else { 0.0 }, seconds / 0.25)
+}
+
+fn Body.after(self, pose: Pose, seconds: F64) -> Body {
+  var body = copy self
+  body.follow(pose, seconds)
+  body
+}
+
+spec fn is_same_share(a: Body, b: Body, part: Part) -> Bool {
+  match part {
+    :breath => identical(a.air, b.air)
+    :pitch => identical(a.tone, b.tone) and identical(a.height, b.height)
+    :mouth => identical(a.jaw, b.jaw) and identical(a.smile, b.smile)
+  }
+}
+
+// A part's share of the body depends on its own keys, and on nothing that the others do or did.
+pub proof fn each_part_moves_only_its_share(
+  bodies: (Body, Body),
+  poses: (Pose, Pose),
+  part: Part,
+  seconds: F64,
+) {
+  require is_same_share(bodies.0, bodies.1, part), poses.0.of(part) == poses.1.of(part)
+  claim is_same_share(bodies.0.after(poses.0, seconds), bodies.1.after(poses.1, seconds), part)
 }
 
 // It lands exactly in the end, so that a body at rest is silent and needn't be drawn again.
