@@ -13,10 +13,27 @@ type Mark = hit | miss | quiet
 pub fn accuracy(example: [Pose], sung: [Pose], part: Part, alignment: Alignment) -> Percent {
   claim if sung.all(pose => pose.of(part) == rest) { result == 0 }
 
+  // Someone who plays, and only ever does what's asked for 60 ms before or after, gets full marks.
+  spec has_played = any tick in 0..example.size {
+    level_at(sung, part, alignment.take_tick(tick)) != rest
+  }
+
+  spec is_close = every tick in Int.min_value() + 3..Int.max_value() - 2 {
+    held = level_at(sung, part, alignment.take_tick(tick))
+    held == level_at(example, part, tick - 3) or held == level_at(example, part, tick + 3)
+  }
+
+  claim if has_played and is_close { result == 100 }
+
   first = min(0, alignment.place(0) / 100)
   last = max(example.size, alignment.place(sung.size) / 100)
   var hits: Size = 0, misses: Size = 0
-  for tick in first..=last {
+  for tick in first..last + 1 {
+    invariant if is_close { misses == 0 }
+    invariant if is_close and hits == 0 {
+      every done in first..tick { level_at(sung, part, alignment.take_tick(done)) == rest }
+    }
+
     match mark(example, part, tick, level_at(sung, part, alignment.take_tick(tick))) {
       :hit => hits += 1
       :miss => misses += 1

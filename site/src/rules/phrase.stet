@@ -20,8 +20,23 @@ pub fn notes(phrase: [Pose], part: Part) -> List<Note> {
   claim every note in result { 0 <= note.from < note.to <= phrase.size }
   claim every i in 1..result.size { result[i - 1].to <= result[i].from }
 
+  // They cover every tick at which a key is down, with that key, and no other tick.
+  claim every note in result {
+    every tick in note.from..note.to { phrase[tick].of(part) == note.step }
+  }
+
+  claim every tick, pose in phrase {
+    pose.of(part) == rest or result.any(note => note.from <= tick < note.to)
+  }
+
   var found = List<Note>(), from = 0
   for tick, pose in phrase {
+    invariant every done in 0..from {
+      phrase[done].of(part) == rest or found.any(note => note.from <= done < note.to)
+    }
+
+    invariant every held in from..tick { phrase[held].of(part) == level_at(phrase, part, tick) }
+
     level = pose.of(part)
     if level_at(phrase, part, tick + 1) == level { continue }
     if level != rest { found.push(Note { step: level, from, to: tick + 1 }) }
