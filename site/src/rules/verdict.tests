@@ -148,3 +148,9 @@ test "a key that's still down when the take is ended counts to the last tick" {
   verdict = Verdict(sing(laugh, with_slips(imitate(laugh, trio(_ => -3), stretch: 178), [stuck])))
   expect verdict.points(:pitch) == 85
 }
+
+test "a key that's never let go has missed its last cue, and isn't late for it" {
+  verdict = Verdict(sing(sigh, imitate(sigh + List.filled(1000, sigh[131]))))
+  expect verdict.ribbons.breath.answers.map(answer => answer.late_ms) == [0, 0, 0]
+  expect verdict.ribbons.breath.missed == [132]
+}
