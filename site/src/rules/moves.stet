@@ -16,8 +16,23 @@ fn moves(phrase: [Pose], part: Part) -> List<Move> {
   ])
 }
 
+spec fn is_heard(phrase: [Pose], part: Part, move: Move) -> Bool {
+  (before, after) = (level_at(phrase, part, move.tick - 1), level_at(phrase, part, move.tick))
+  0 <= move.tick < phrase.size and match move.gesture {
+    :press(step) => before != step and after == step
+    :release(step) => before == step and after != step
+  }
+}
+
 // Changing from one key to another is a single cue, so a release only counts if a rest follows it.
 pub fn cues(example: [Pose], sung: [Pose], part: Part) -> List<Cue> {
+  // Nobody is credited with a move, or blamed for one, that the take doesn't show.
+  claim every cue in result {
+    every tick in cue.made {
+      is_heard(sung, part, Move { gesture: cue.asked.gesture, tick })
+    }
+  }
+
   played = moves(sung, part)
   moves(example, part)
     .filter(move => move.gesture is :press(_) or level_at(example, part, move.tick) == rest)

@@ -29,6 +29,12 @@ pub fn notes(phrase: [Pose], part: Part) -> List<Note> {
     pose.of(part) == rest or result.any(note => note.from <= tick < note.to)
   }
 
+  // A key that's held is one note, and not several.
+  claim every note in result {
+    level_at(phrase, part, note.from - 1) != note.step
+      and level_at(phrase, part, note.to) != note.step
+  }
+
   var found = List<Note>(), from = 0
   for tick, pose in phrase {
     invariant every done in 0..from {
