@@ -10,6 +10,8 @@ pub data Move { gesture: Gesture, tick: Int }
 pub data Cue { asked: Move, made: List<Int> }
 
 fn moves(phrase: [Pose], part: Part) -> List<Move> {
+  claim every move in result { move.tick == phrase.size or is_heard(phrase, part, move) }
+
   notes(phrase, part).flat_map(note => [
     Move { gesture: :press(note.step), tick: note.from },
     Move { gesture: :release(note.step), tick: note.to },
@@ -17,8 +19,9 @@ fn moves(phrase: [Pose], part: Part) -> List<Move> {
 }
 
 spec fn is_heard(phrase: [Pose], part: Part, move: Move) -> Bool {
+  if not (0 <= move.tick < phrase.size) { return false }
   (before, after) = (level_at(phrase, part, move.tick - 1), level_at(phrase, part, move.tick))
-  0 <= move.tick < phrase.size and match move.gesture {
+  match move.gesture {
     :press(step) => before != step and after == step
     :release(step) => before == step and after != step
   }
@@ -33,7 +36,8 @@ pub fn cues(example: [Pose], sung: [Pose], part: Part) -> List<Cue> {
     }
   }
 
-  played = moves(sung, part)
+  // A key that's still down when the take is ended was never let go.
+  played = moves(sung, part).filter(move => move.tick < sung.size)
   moves(example, part)
     .filter(move => move.gesture is :press(_) or level_at(example, part, move.tick) == rest)
     .map(asked => Cue {
