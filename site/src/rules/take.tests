@@ -90,3 +90,19 @@ test "an event from the past records nothing" {
   attempt.record_until(-5, everything)
   expect attempt.sung == List.filled(10, still)
 }
+
+fn is_heard_out(example: Phrase, phrase: Phrase) -> Bool {
+  last_key = phrase.find_last_where(pose => pose != still) else panic("nothing was sung")
+  sing(example, phrase).sung.size > last_key + 1
+}
+
+test "three people who start again after a false start are heard out" {
+  (example, late, stretch) = each((sigh, 100, 170), (sneeze, 25, 200))
+  var phrase = imitate(example, trio(_ => late), stretch)
+  for tick in 30..42 { phrase[tick].breath = example[0].breath }
+  expect is_heard_out(example, phrase)
+}
+
+test "someone who tries a part slowly, with nobody in the other seats, is heard out" {
+  expect is_heard_out(sneeze, imitate(sneeze, Trio { breath: 9999, pitch: 0, mouth: 9999 }, 200))
+}
