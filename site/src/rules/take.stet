@@ -1,6 +1,6 @@
 // One attempt at a card, as it's being sung.
-import ./parts { Cast, Part, Pose, combine, still }
-import ./phrase { Phrase, pose_at }
+import ./parts { Cast, Part, Pose, combine, rest, still }
+import ./phrase { Phrase, level_at, pose_at }
 
 // The recording starts this many ticks before the example does, to catch anyone who comes in early.
 pub const run_up = 30
@@ -132,4 +132,36 @@ pub proof fn a_copy_is_never_cut_short(attempt: Take, start: Size, stretch: Int)
     prove is_kept_up(sung, cast, start)
     prove attempt.late_start() >= start - run_up
   }
+}
+
+// Anyone who copies their part is heard to its last note, at any pace from half speed to double,
+// whatever they did before `start` and whatever the other seats do. `start` and `came_in` are ticks
+// of the take, and `last` is a tick of the example.
+pub proof fn a_part_is_never_cut_short(
+  attempt: Take,
+  part: Part,
+  start: Size,
+  came_in: Size,
+  last: Size,
+  stretch: Int,
+) {
+  spec (example, sung) = (attempt.example, attempt.sung)
+
+  require 50 <= stretch <= 200
+  require every tick in start..sung.size {
+    sung[tick].of(part) == level_at(example, part, (tick - start) * 100 / stretch)
+  }
+
+  // They come in by 0.4 seconds after the example would have ended.
+  require start <= came_in < run_up + example.size + 20, level_at(sung, part, came_in) != rest
+  require level_at(example, part, last) != rest
+
+  // No note lasts just one tick, which double speed could skip.
+  require every tick, pose in example {
+    pose.of(part) == rest
+      or level_at(example, part, tick - 1) != rest
+      or level_at(example, part, tick + 1) != rest
+  }
+
+  claim if attempt.is_over() { (sung.size - start) * 100 >= (last + 1) * stretch }
 }

@@ -106,3 +106,21 @@ test "three people who start again after a false start are heard out" {
 test "someone who tries a part slowly, with nobody in the other seats, is heard out" {
   expect is_heard_out(sneeze, imitate(sneeze, Trio { breath: 9999, pitch: 0, mouth: 9999 }, 200))
 }
+
+test "whoever copies a part is heard out, after any fumbling" (
+  card: Card,
+  tempo: Tempo,
+  fumbles: List<(Pose, u8)>,
+  is_copied: Trio<Bool>,
+  slowness: u8,
+) {
+  example = card.example(tempo)
+  stretch = 200 - Int(slowness) % 151
+  copied = imitate(example, trio(part => if is_copied.of(part) { 0 } else { 9999 }), stretch)
+  came_in = (copied.find_where(pose => pose != still) else return) - run_up
+
+  // The fumbling stops in time for them to come in by 0.4 seconds after the example's end.
+  var phrase: Phrase = fumbles.flat_map(((pose, ticks)) => List.filled(ticks % 60, pose))
+  phrase.truncate(run_up + example.size + 19 - came_in)
+  expect is_heard_out(example, phrase + copied[run_up..])
+}
