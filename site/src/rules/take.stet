@@ -1,15 +1,15 @@
 // One attempt at a card, as it's being sung.
-import ./parts { Cast, Part, Pose, combine, rest, still }
+import ./parts { Cast, Part, Pose, combine, rest, still, trio }
 import ./phrase { Phrase, level_at, pose_at }
 
 // The recording starts this many ticks before the example does, to catch anyone who comes in early.
 pub const run_up = 30
 
-// A take that has lasted as long as the example ends after this many ticks with no key down.
+// A take ends after this many ticks with no key down, or more if its example has a rest in it.
 const closing_silence = 40
 
-// Playing for fewer ticks than this is taken for a slip of the finger, and not for the start.
-const firm_hold = 10
+// People get this many ticks more than they should need, to come in or to come back from a rest.
+const leeway = 20
 
 // The slowest singing that's allowed for takes this many times as long as the example.
 pub const slowest = 2
@@ -55,83 +55,62 @@ pub fn Take.record_until(edit self, tick: Int, people: Pose) {
   while @sung.size < tick and not @is_over() { @sung.push(@next_pose(people)) }
 }
 
-// Both waits are counted from when the people came in, since a late start is forgiven. The upper
-// limit ends a take even if a key is never let go.
+// Nothing here depends on when the people came in, since a false start looks just like a real one.
+// The upper limit ends a take even if a key is never let go.
 pub fn Take.is_over(self) -> Bool {
   // No take is shorter than its example, and none goes on forever.
   claim if result { @sung.size >= run_up + @example.size }
-  claim if @sung.size >= run_up + 4 * @example.size + 62 { result }
+  claim if @sung.size >= run_up + 3 * @example.size + 60 { result }
 
-  // Nobody is cut off, or denied 0.8 seconds of rest, within the time that half speed takes.
-  claim if result and @sung.size < run_up + 2 * @example.size + 40 {
+  // Until then nobody is cut off, or denied 0.8 seconds of rest.
+  claim if result and @sung.size < run_up + 3 * @example.size + 60 {
     every tick in @sung.size - 40..@sung.size { pose_at(@sung, tick) == still }
   }
 
-  since_start = @sung.size - run_up - @late_start()
-  if since_start < @least_length() { return false }
-  if since_start >= @example.size * slowest + closing_silence { return true }
-  @sung[max(0, @sung.size - closing_silence)..].all(pose => pose == still)
+  latest_start = run_up + @example.size + leeway
+  if @sung.size < latest_start { return false }
+  if @sung.size >= latest_start + @example.size * slowest + closing_silence { return true }
+  @sung[max(0, @sung.size - final_silence(@example))..].all(pose => pose == still)
 }
 
-// A pause in the example mustn't be mistaken for the end, however slowly it's sung.
-fn Take.least_length(self) -> Int {
-  last_pause = @example.find_last_where(pose => pose == still) else 0
-  max(@example.size, (last_pause + 1) * slowest) + closing_silence / 2
+// A rest mustn't be mistaken for the end, however slowly it's sung, and even by one player alone.
+fn final_silence(example: [Pose]) -> Int {
+  rests = trio(part => longest_rest(example, part))
+  max(closing_silence, max(rests.breath, max(rests.pitch, rests.mouth)) * slowest + leeway)
 }
 
-// How many ticks late the people came in. It's capped at the time that a silent take waits, so
-// that tapping can't put the end off forever.
-fn Take.late_start(self) -> Int {
-  due = entrance(@example, @cast, 0) else return 0
-  made = entrance(@sung, @cast, run_up) else return 0
-  (made - run_up - due).clamp(0, @least_length())
+// The most ticks that a part waits between two of its notes.
+fn longest_rest(phrase: [Pose], part: Part) -> Int {
+  claim 0 <= result <= phrase.size
+  claim every tick in 0..phrase.size {
+    if plays(phrase, part, 0, tick + 1) and plays(phrase, part, tick + 1, phrase.size) {
+      plays(phrase, part, tick + 1, tick + 2 + result)
+    }
+  }
+
+  var longest = 0, last_held: Int? = none
+  for tick, pose in phrase {
+    invariant if last_held is some(held) {
+      0 <= held < tick and phrase[held].of(part) != rest and not plays(phrase, part, held + 1, tick)
+    } else {
+      not plays(phrase, part, 0, tick)
+    }
+
+    invariant every done in 0..(last_held else 0) {
+      if plays(phrase, part, 0, done + 1) { plays(phrase, part, done + 1, done + 2 + longest) }
+    }
+
+    if pose.of(part) == rest { continue }
+    if last_held is some(held) { longest = max(longest, tick - held - 1) }
+    last_held = tick
+  }
+
+  longest
 }
 
-// The first tick, from `earliest` on, at which the people start to play and keep it up.
-fn entrance(phrase: [Pose], cast: Cast, earliest: Size) -> Int? {
-  claim if result is some(tick) { tick >= earliest and is_kept_up(phrase, cast, tick) }
-  claim every tick in earliest..(result else phrase.size) { not is_kept_up(phrase, cast, tick) }
-
-  for tick in earliest..phrase.size {
-    if is_kept_up(phrase, cast, tick) { return tick }
-  }
-
-  none
-}
-
-fn is_kept_up(phrase: [Pose], cast: Cast, from: Int) -> Bool {
-  for tick in from..from + firm_hold {
-    if combine(cast, pose_at(phrase, tick), still) == still { return false }
-  }
-
-  true
-}
-
-// Three people who copy the example are heard to its end, at any pace from half speed to double,
-// as long as they start before the example would have ended. `start` is a tick of the take.
-pub proof fn a_copy_is_never_cut_short(attempt: Take, start: Size, stretch: Int) {
-  require every part: Part { attempt.cast.of(part) == :person }
-  require start < run_up + attempt.example.size + 20, 50 <= stretch <= 200
-
-  // The example opens with 0.4 seconds of singing, as every card does.
-  require every tick in 0..20 { pose_at(attempt.example, tick) != still }
-  require every tick, pose in attempt.sung {
-    pose == pose_at(attempt.example, ((tick - start) * 100).floor_div(stretch))
-  }
-
-  claim if attempt.is_over() {
-    (attempt.sung.size - start) * 100 >= attempt.example.size * stretch
-  }
-
-  (example, sung, cast) = (attempt.example, attempt.sung, attempt.cast)
-  prove is_kept_up(example, cast, 0)
-  prove entrance(example, cast, 0) == 0
-  prove every tick in 0..min(start, sung.size) { sung[tick] == still }
-  prove every tick in start..min(start + 10, sung.size) { sung[tick] != still }
-  if sung.size >= start + 10 {
-    prove is_kept_up(sung, cast, start)
-    prove attempt.late_start() >= start - run_up
-  }
+// Whether the part holds a key at some tick from `from` until just before `to`.
+spec fn plays(phrase: [Pose], part: Part, from: Int, to: Int) -> Bool {
+  any tick, pose in phrase { from <= tick < to and pose.of(part) != rest }
 }
 
 // Anyone who copies their part is heard to its last note, at any pace from half speed to double,
@@ -164,4 +143,29 @@ pub proof fn a_part_is_never_cut_short(
   }
 
   claim if attempt.is_over() { (sung.size - start) * 100 >= (last + 1) * stretch }
+
+  if attempt.is_over() and (sung.size - start) * 100 < (last + 1) * stretch {
+    // The take ended in silence, and the example has a note soon after that silence began.
+    silent_from = sung.size - final_silence(example)
+    prove came_in < silent_from
+    reached = (silent_from - start) * 100 / stretch
+    prove (came_in - start) * 100 / stretch <= reached < last
+    prove plays(example, part, 0, reached + 1) and plays(example, part, reached + 1, example.size)
+    longest = longest_rest(example, part)
+    prove plays(example, part, reached + 1, reached + 2 + longest)
+    prove every note in reached + 1..min(reached + 2 + longest, example.size) {
+      example[note].of(part) == rest
+    } by {
+      at = start + (note * stretch + 99) / 100
+      prove silent_from < at < sung.size - 1
+      (before, here, after) = (
+        (at - 1 - start) * 100 / stretch,
+        (at - start) * 100 / stretch,
+        (at + 1 - start) * 100 / stretch,
+      )
+      prove note <= here <= note + 1
+      prove here == note or before == note - 1
+      prove sung[at].of(part) == rest and sung[at - 1].of(part) == rest
+    }
+  }
 }

@@ -27,12 +27,24 @@ test "a take waits out the example even if nobody sings" {
 test "a stuck key doesn't keep a take going" {
   var attempt = Take(sigh, three_people)
   attempt.record_until(100_000, everything)
-  expect attempt.is_over() and attempt.sung.size == 30 + 264 + 40
+  expect attempt.is_over() and attempt.sung.size == 30 + 132 + 20 + 264 + 40
 }
 
-test "no card's pause ends a take that's sung at half speed" (card: Card, is_slow: Bool) {
-  example = card.example(if is_slow { :slow } else { :natural })
-  expect sing(example, imitate(example, stretch: 200)).sung.size == 30 + example.size * 2 + 40
+// The ticks of silence that end a take: 40, or 20 more than a part's longest rest at half speed.
+table silence_after(card: Card, tempo: Tempo) -> Int {
+  :gasp or :oops | :natural => 60
+  :gasp or :oops | :slow    => 80
+  :laugh         | :natural => 52
+  :laugh         | :slow    => 68
+  :sneeze        | :natural => 100
+  :sneeze        | :slow    => 140
+  _              | _        => 40
+}
+
+test "no card's pause ends a take that's sung at half speed" (card: Card, tempo: Tempo) {
+  example = card.example(tempo)
+  expect sing(example, imitate(example, stretch: 200)).sung.size
+    == 30 + example.size * 2 + silence_after(card, tempo)
 }
 
 test "a late start is never cut short, at any pace" {
@@ -47,13 +59,14 @@ test "a late start is never cut short, at any pace" {
 }
 
 test "two people who start late at half speed are heard out, whoever has the third seat" {
-  example = Card.all[each(0..9)].example(:natural)
+  card = Card.all[each(0..9)]
+  example = card.example(:natural)
   third = each(Part.breath, Part.pitch, Part.mouth)
   for player in Player.all {
     cast = trio(part => if part == third { player } else { Player.person })
     phrase = imitate(example, trio(part => if part == third { 10_000 } else { 90 }), stretch: 200)
     last_key = phrase.find_last_where(pose => pose != still) else panic("nothing was sung")
-    expect sing(example, phrase, cast).sung.size == last_key + 1 + 40
+    expect sing(example, phrase, cast).sung.size == last_key + 1 + silence_after(card, :natural)
   }
 }
 
@@ -61,24 +74,24 @@ test "a tap on the count, or a key that's held before it, isn't taken for the st
   var phrase = imitate(sneeze, trio(_ => 50), stretch: 200)
   (from, to) = each((30, 39), (0, 30))
   for tick in from..to { phrase[tick] = everything }
-  expect sing(sneeze, phrase).sung.size == 30 + 50 + 272 + 40
+  expect sing(sneeze, phrase).sung.size == 30 + 50 + 272 + 100
 }
 
 test "someone whose part comes in later isn't taken to have started late" {
   gasp = Card.gasp.example(:natural)
   cast: Cast = Trio { breath: :page, pitch: :person, mouth: :page }
-  expect sing(gasp, imitate(gasp), cast).sung.size == 30 + 108 + 40
+  expect sing(gasp, imitate(gasp), cast).sung.size == 30 + 108 + 60
 }
 
-// The sneeze lasts 136 ticks, and its pause ends at 92.
-test "a take waits until its card's pause would be over at half speed" {
-  expect sing(sneeze, imitate(sneeze)).sung.size == 30 + 184 + 20
-  expect sing(sneeze, imitate(sneeze, trio(_ => 25))).sung.size == 30 + 25 + 184 + 20
+// The sneeze lasts 136 ticks, and Pitch rests for 40 of them.
+test "a take waits for longer than its card's longest rest would last at half speed" {
+  expect sing(sneeze, imitate(sneeze)).sung.size == 30 + 136 + 100
+  expect sing(sneeze, imitate(sneeze, trio(_ => 25))).sung.size == 30 + 25 + 136 + 100
 }
 
-test "the upper limit moves with a late start, but not with one that's put off by tapping" {
+test "the upper limit leaves room for a late start, and can't be put off by tapping" {
   stuck = List.filled(1000, everything)
-  expect sing(sigh, List.filled(30 + 100, still) + stuck).sung.size == 30 + 100 + 264 + 40
+  expect sing(sigh, List.filled(30 + 100, still) + stuck).sung.size == 30 + 152 + 264 + 40
 
   tapping = List.filled_by(30 + 250, tick => if tick % 20 == 0 { everything } else { still })
   expect sing(sigh, tapping + stuck).sung.size == 30 + 152 + 264 + 40
