@@ -154,3 +154,17 @@ test "a key that's never let go has missed its last cue, and isn't late for it" 
   expect verdict.ribbons.breath.answers.map(answer => answer.late_ms) == [0, 0, 0]
   expect verdict.ribbons.breath.missed == [132]
 }
+
+test "a player who swaps two keys, but moves with the others, didn't lead" {
+  swapped: List<Pose> = sigh.map(pose => Trio { ..pose, mouth: 3 - pose.mouth })
+  verdict = Verdict(sing(sigh, imitate(swapped)))
+  expect timing(verdict.ribbons.mouth.answers) == :unanswered
+  expect verdict.ribbons.mouth.missed == [0, 72, 132]
+}
+
+test "a player who sings their notes backward is on time for the middle one, and misses the rest" {
+  backward: List<Pose> = sigh.map(pose => Trio { ..pose, breath: 4 - pose.breath })
+  verdict = Verdict(sing(sigh, imitate(backward)))
+  expect verdict.ribbons.breath.answers.map(answer => answer.late_ms) == [0]
+  expect verdict.ribbons.breath.missed == [0, 72, 132]
+}
