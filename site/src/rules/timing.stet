@@ -22,6 +22,15 @@ pub fn answers(cues: [Cue], alignment: Alignment) -> List<Answer> {
     answer.late_ms == (answer.tick - alignment.take_tick(answer.asked.tick)) * 20
   }
 
+  // The answers never run backward: a cue that's due later isn't answered by an earlier move.
+  claim every first in result {
+    every second in result {
+      if alignment.take_tick(first.asked.tick) < alignment.take_tick(second.asked.tick) {
+        first.tick <= second.tick
+      }
+    }
+  }
+
   // A cue that's played right on time is always answered.
   claim every cue in cues {
     if cue.made.has(alignment.take_tick(cue.asked.tick)) {
