@@ -38,14 +38,42 @@ pub fn answers(cues: [Cue], alignment: Alignment) -> List<Answer> {
     }
   }
 
-  cues.filter_map(cue => {
-    tick = try answering_tick(cue, cues, alignment)
-    Answer {
-      asked: cue.asked,
-      tick,
-      late_ms: (tick - alignment.take_tick(cue.asked.tick)) * tick_ms,
-    }
+  paired =
+    cues.filter_map(cue => answer_to(cue, try answering_tick(cue, cues, alignment), alignment))
+  if is_in_order(paired, alignment) { return paired }
+
+  // Keys that come in the wrong order are wrong keys, and not late ones. So a move now counts only
+  // if no other cue, for any key, is nearer to it.
+  all_due = cues.map(cue => alignment.take_tick(cue.asked.tick))
+  prove every cue in cues { all_due.has(alignment.take_tick(cue.asked.tick)) }
+  strict = cues.filter_map(cue => {
+    tick = try mutually_nearest(cue.made, alignment.take_tick(cue.asked.tick), all_due)
+    answer_to(cue, tick, alignment)
   })
+
+  prove every found in strict {
+    all_due.has(alignment.take_tick(found.asked.tick))
+      and is_nearest(alignment.take_tick(found.asked.tick), all_due, found.tick)
+  }
+
+  strict
+}
+
+spec fn is_nearest(found: Int, ticks: [Int], target: Int) -> Bool {
+  every other in ticks { (found - target).abs() <= (other - target).abs() }
+}
+
+fn answer_to(cue: Cue, tick: Int, alignment: Alignment) -> Answer {
+  Answer { asked: cue.asked, tick, late_ms: (tick - alignment.take_tick(cue.asked.tick)) * tick_ms }
+}
+
+fn is_in_order(given: [Answer], alignment: Alignment) -> Bool {
+  given.all(
+    first => given.all(
+      second => first.tick <= second.tick
+        or alignment.take_tick(first.asked.tick) >= alignment.take_tick(second.asked.tick)
+    )
+  )
 }
 
 // If the player made this gesture as often as it was asked for, the two lists are paired in order.
@@ -56,8 +84,15 @@ fn answering_tick(cue: Cue, cues: [Cue], alignment: Alignment) -> Int? {
     .filter(other => other.asked.gesture == cue.asked.gesture)
     .map(other => alignment.take_tick(other.asked.tick))
   if all_due.size == cue.made.size { return cue.made[try all_due.find(due)] }
+  mutually_nearest(cue.made, due, all_due)
+}
 
-  tick = try nearest(cue.made, due)
+// The move that's nearest to `due`, if it's within reach, and none of `all_due` is nearer to it.
+fn mutually_nearest(made: [Int], due: Int, all_due: [Int]) -> Int? {
+  claim if made.has(due) and all_due.has(due) { result == due }
+  claim if result is some(tick) { made.has(tick) and is_nearest(due, all_due, tick) }
+
+  tick = try nearest(made, due)
   if (tick - due).abs() <= reach and nearest(all_due, tick) == due { tick } else { none }
 }
 
