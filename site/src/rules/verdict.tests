@@ -168,3 +168,9 @@ test "a player who sings their notes backward is on time for the middle one, and
   expect verdict.ribbons.breath.answers.map(answer => answer.late_ms) == [0]
   expect verdict.ribbons.breath.missed == [0, 72, 132]
 }
+
+test "a player who's far ahead on a key that comes twice is early by as much at every cue" {
+  oops = Card.oops.example(:natural)
+  verdict = Verdict(sing(oops, imitate(oops, Trio { ..on_time, mouth: -23 })))
+  expect verdict.ribbons.mouth.answers.map(answer => answer.late_ms) == List.filled(5, -460)
+}
