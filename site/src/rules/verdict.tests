@@ -1,4 +1,4 @@
-import ./alignment { Stretch }
+import ./alignment { Stretch, as_counted }
 import ./cards { Card }
 import ./helpers { imitate, on_time, sing, three_people }
 import ./parts { Cast, Level, Pose, Step, still }
@@ -173,4 +173,26 @@ test "a player who's far ahead on a key that comes twice is early by as much at 
   oops = Card.oops.example(:natural)
   verdict = Verdict(sing(oops, imitate(oops, Trio { ..on_time, mouth: -23 })))
   expect verdict.ribbons.mouth.answers.map(answer => answer.late_ms) == List.filled(5, -460)
+}
+
+test "the right keys in the right order each answer their own cue, however they're timed" (
+  delays: [u8; 8],
+) {
+  for card in Card.all {
+    example = card.example(:natural)
+    for part in Part.all {
+      var sung = List<Pose>(), changes = List<Int>()
+      for tick, pose in example + [still] {
+        if pose.of(part) != level_at(example, part, tick - 1) {
+          sung += List.filled(delays[changes.size], sung.last() else still)
+          changes.push(sung.size)
+        }
+
+        sung.push(pose)
+      }
+
+      given = answers(cues(example, sung, part), as_counted)
+      expect given.map(answer => answer.tick) == changes
+    }
+  }
 }
