@@ -6,8 +6,9 @@ pub type Gesture = press(Step) | release(Step)
 
 pub data Move { gesture: Gesture, tick: Int }
 
-// A move that the example asks for, and the ticks of the take at which the player made one like it.
-pub data Cue { asked: Move, made: List<Int> }
+// A move that the example asks for. `written` has the ticks of the example at which there's one
+// like it, whether that's a cue or not, and `made` has those of the take.
+pub data Cue { asked: Move, written: List<Int>, made: List<Int> } where written.has(asked.tick)
 
 fn moves(phrase: [Pose], part: Part) -> List<Move> {
   claim every move in result { move.tick == phrase.size or is_heard(phrase, part, move) }
@@ -38,10 +39,16 @@ pub fn cues(example: [Pose], sung: [Pose], part: Part) -> List<Cue> {
 
   // A key that's still down when the take is ended was never let go.
   played = moves(sung, part).filter(move => move.tick < sung.size)
-  moves(example, part)
+  written = moves(example, part)
+  written
     .filter(move => move.gesture is :press(_) or level_at(example, part, move.tick) == rest)
     .map(asked => Cue {
       asked,
-      made: played.filter(move => move.gesture == asked.gesture).map(move => move.tick),
+      written: ticks_like(asked, written),
+      made: ticks_like(asked, played),
     })
+}
+
+fn ticks_like(asked: Move, among: [Move]) -> List<Int> {
+  among.filter(move => move.gesture == asked.gesture).map(move => move.tick)
 }

@@ -38,8 +38,7 @@ pub fn answers(cues: [Cue], alignment: Alignment) -> List<Answer> {
     }
   }
 
-  paired =
-    cues.filter_map(cue => answer_to(cue, try answering_tick(cue, cues, alignment), alignment))
+  paired = cues.filter_map(cue => answer_to(cue, try answering_tick(cue, alignment), alignment))
   if is_in_order(paired, alignment) { return paired }
 
   // Keys that come in the wrong order are wrong keys, and not late ones. So a move now counts only
@@ -76,13 +75,11 @@ fn is_in_order(given: [Answer], alignment: Alignment) -> Bool {
   )
 }
 
-// If the player made this gesture as often as it was asked for, the two lists are paired in order.
+// If the player made this gesture as often as the example does, the two lists are paired in order.
 // Otherwise a cue and a move have to be each other's nearest, so that no move is counted twice.
-fn answering_tick(cue: Cue, cues: [Cue], alignment: Alignment) -> Int? {
+fn answering_tick(cue: Cue, alignment: Alignment) -> Int? {
   due = alignment.take_tick(cue.asked.tick)
-  all_due = cues
-    .filter(other => other.asked.gesture == cue.asked.gesture)
-    .map(other => alignment.take_tick(other.asked.tick))
+  all_due = cue.written.map(tick => alignment.take_tick(tick))
   if all_due.size == cue.made.size { return cue.made[try all_due.find(due)] }
   mutually_nearest(cue.made, due, all_due)
 }
