@@ -41,4 +41,11 @@ await runTests({
     assert.deepEqual(marks, ["140 late", "", "220 late"]);
     assert.deepEqual(await tab.texts(".points"), ["100 of 100", "100 of 100", "91 of 100"]);
   },
+
+  async "the count starts at three, after a frame whose time isn't a round number"(open) {
+    const tab = await open(holdTheClock);
+    await tab.run(it => window.happen(it), { type: "frame", time: 3000.1 });
+    await tab.click("Your turn");
+    assert.deepEqual(await until("the count", () => tab.texts(".count"), found => found.length > 0), ["3"]);
+  },
 });
