@@ -48,4 +48,20 @@ await runTests({
     await tab.click("Your turn");
     assert.deepEqual(await until("the count", () => tab.texts(".count"), found => found.length > 0), ["3"]);
   },
+
+  async "the count is three, two, one, on whichever frame it's started"(open) {
+    const tab = await open(holdTheClock);
+    for (let startedAt = 100.1; startedAt < 40_000; startedAt += 1316.7) {
+      await tab.run(it => window.happen(it), { type: "frame", time: startedAt });
+      await tab.click("Your turn");
+      const counted = await until("the count", () => tab.texts(".count"), found => found.length > 0);
+      for (const later of [610, 1210]) {
+        await tab.run(it => window.happen(it), { type: "frame", time: startedAt + later });
+        counted.push(...await until("the next beat", () => tab.texts(".count"), ([now]) => now !== counted.at(-1)));
+      }
+
+      assert.deepEqual(counted, ["3", "2", "1"]);
+      await tab.click("Listen");
+    }
+  },
 });
