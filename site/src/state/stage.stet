@@ -35,7 +35,10 @@ pub var lining = 0.0
 
 // These are in milliseconds, on the clock that frames and events share.
 var now = 0.0
-var tick_zero_at = 0.0
+var begun_at = 0.0
+
+// The tick that the act began on. It's kept apart from the time, so that it can't be rounded down.
+var first_tick = 0
 
 pub live example = @card.example(@tempo)
 
@@ -57,13 +60,14 @@ pub live count: Int? = if @act is :singing(_) and whole(@position) < run_up {
   none
 }
 
-fn ticks_at(time: F64) -> F64 { (time - @tick_zero_at) / F64(tick_ms) }
+fn ticks_at(time: F64) -> F64 { F64(@first_tick) + (time - @begun_at) / F64(tick_ms) }
 
 pub fn whole(ticks: F64) -> Int { ticks.floor().to_int_clamped() }
 
 fn begin(next: Act, from_tick: Int) {
   @act = next
-  @tick_zero_at = @now - F64(from_tick * tick_ms)
+  @begun_at = @now
+  @first_tick = from_tick
 }
 
 pub fn demonstrate() { begin(:demonstrating, -drawn_breath) }
