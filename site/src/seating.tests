@@ -75,3 +75,11 @@ test "between cards, the page joins in with a person, but not with its own keys"
   tab.key_down("h")
   expect lit_keys(tab) == ["full", "low", "ah"]
 }
+
+test "choosing the player that a seat already has doesn't drop the take" {
+  tab = open_tab("/")
+  tab.click("Your turn")
+  wait(2s)
+  tab.click("Person plays Pitch")
+  expect status(tab).starts_with("Sing!")
+}
