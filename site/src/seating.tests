@@ -1,6 +1,7 @@
 // Giving seats to the page.
 import test_tabs { css, open_tab, wait }
 import ./helpers { Unplugged, heard, lit_keys, perform, scores, sigh_pitch, status }
+import ./rules/parts { Part, step_name, steps }
 import ./state/speaker { Loudspeaker }
 
 with test_tabs, Loudspeaker = Unplugged {}
@@ -82,4 +83,19 @@ test "choosing the player that a seat already has doesn't drop the take" {
   wait(2s)
   tab.click("Person plays Pitch")
   expect status(tab).starts_with("Sing!")
+}
+
+test "no button that leaves the seats, the card and the speed as they are drops a take" {
+  tab = open_tab("/")
+  tab.set_frame_rate(4)
+  tab.click("Page plays Breath")
+  tab.click("Your turn")
+  for part in Part.all {
+    tab.click("{if part == :breath { "Page" } else { "Person" }} plays {part.title}")
+    for step in steps { tab.click("{part.title}: {step_name(part, step)}") }
+  }
+
+  for label in ["Mute", "Unmute"] { tab.click(label) }
+  wait(8s)
+  expect status(tab) == "Not a peep! 0 of 200 points."
 }
