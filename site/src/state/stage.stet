@@ -107,6 +107,7 @@ pub fn set_slow(is_slow: Bool) {
 
 // A take that's under way is dropped, since its cast can't change.
 pub fn seat(part: Part, player: Player) {
+  if @cast.of(part) == player { return }
   @cast.of(part) = player
   if @act is :singing(_) { stop() }
 }
