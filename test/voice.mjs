@@ -51,6 +51,13 @@ function eavesdrop() {
   };
 }
 
+// This runs in the page too. An audio context takes its device's rate unless it asks for another.
+function plugIn(deviceRate) {
+  window.AudioContext = class extends AudioContext {
+    constructor(options) { super({ ...options, sampleRate: options?.sampleRate ?? deviceRate }); }
+  };
+}
+
 const listen = tab => tab.run(() => window.listen());
 const silence = sound => sound.isOn && sound.loudness < 0.0001;
 const air = sound => sound.loudness > 0.01 && sound.hertz === 0;
@@ -160,6 +167,15 @@ await runTests({
       await hear(tab, "a hum", mid);
       await tab.run(leave);
       await hear(tab, `silence after a ${leave.name}`, silence);
+    }
+  },
+
+  async "a whisper is just as soft on a telephone headset as on a studio's converter"(open) {
+    for (const rate of [8000, 11_025, 16_000, 44_100, 192_000]) {
+      const tab = await open(`() => { (${eavesdrop})(); (${plugIn})(${rate}); }`);
+      await tab.keyDown("f", "right");
+      await hear(tab, `a soft whisper at ${rate} Hz`, sound => air(sound) && sound.loudness > 0.025 && sound.loudness < 0.045);
+      await tab.keyUp("f", "right");
     }
   },
 });
