@@ -5,6 +5,10 @@ import ../rules/parts { Pose, still }
 import ../voice/synth { Synth }
 import ./stage
 
+// The browser converts from this to the device's own rate, which may be too low for the throat's
+// upper resonances.
+const sample_rate = 48_000
+
 pub var is_muted = false
 pub var is_unavailable = false
 
@@ -38,7 +42,7 @@ action start_audio() {
   }
 
   if @audio is none {
-    @audio = AudioContext(latency_hint: :interactive) catch _ {
+    @audio = AudioContext(latency_hint: :interactive, sample_rate: sample_rate) catch _ {
       @is_unavailable = true
       return
     }
