@@ -47,3 +47,18 @@ await runTests(Object.fromEntries(Object.entries(faults).map(([fault, setUp]) =>
     assert.deepEqual((await tab.texts("[role=alert]")).filter(Boolean), [notice]);
   },
 ])));
+
+await runTests({
+  async "the notice goes once the audio starts after all"(open) {
+    const tab = await open(`() => {
+      const { resume } = AudioContext.prototype;
+      (${faults["won't start its audio"]})();
+      window.mend = () => { AudioContext.prototype.resume = resume; };
+    }`);
+    await tab.keyDown("f");
+    await until("the notice", () => tab.texts("[role=alert]"), alerts => alerts.includes(notice));
+    await tab.run(() => window.mend());
+    await tab.keyDown("h");
+    await until("the notice to go", () => tab.texts("[role=alert]"), alerts => !alerts.includes(notice));
+  },
+});
