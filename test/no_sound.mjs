@@ -28,7 +28,7 @@ function isAlertInView() {
   return document.elementFromPoint(box.x + box.width / 2, box.y + box.height / 2) === alert;
 }
 
-await runTests(Object.fromEntries(Object.entries(faults).map(([fault, setUp]) => [
+const lasting = Object.entries(faults).map(([fault, setUp]) => [
   `a browser that ${fault} gets the notice, and can still play`,
   async open => {
     const tab = await open(setUp);
@@ -46,19 +46,28 @@ await runTests(Object.fromEntries(Object.entries(faults).map(([fault, setUp]) =>
     // There's no other complaint, such as the one for a panic.
     assert.deepEqual((await tab.texts("[role=alert]")).filter(Boolean), [notice]);
   },
-])));
+]);
 
-await runTests({
-  async "the notice goes once the audio starts after all"(open) {
-    const tab = await open(`() => {
-      const { resume } = AudioContext.prototype;
-      (${faults["won't start its audio"]})();
-      window.mend = () => { AudioContext.prototype.resume = resume; };
-    }`);
+// This runs in the page before a fault, and gives it a way to be undone.
+function remember() {
+  const { AudioContext } = window, { resume } = AudioContext.prototype;
+  window.mend = () => {
+    window.AudioContext = AudioContext;
+    AudioContext.prototype.resume = resume;
+  };
+}
+
+// The page tries these again at each key. The other faults stop the audio thread, which it doesn't.
+const passing = ["has no Web Audio", "refuses to make an audio context", "won't start its audio"].map(fault => [
+  `a browser that ${fault} at first loses the notice once it has sound`,
+  async open => {
+    const tab = await open(`() => { (${remember})(); (${faults[fault]})(); }`);
     await tab.keyDown("f");
     await until("the notice", () => tab.texts("[role=alert]"), alerts => alerts.includes(notice));
     await tab.run(() => window.mend());
     await tab.keyDown("h");
     await until("the notice to go", () => tab.texts("[role=alert]"), alerts => !alerts.includes(notice));
   },
-});
+]);
+
+await runTests(Object.fromEntries([...lasting, ...passing]));
