@@ -10,9 +10,14 @@ import ./stage
 const sample_rate = 48_000
 
 pub var is_muted = false
-pub var is_unavailable = false
 
 var audio: AudioContext? = none
+
+// Each key and click tries to start the audio again, but its thread is only tried once.
+var has_start_failed = false
+var has_thread_failed = false
+
+pub live is_unavailable = @has_start_failed or @has_thread_failed
 
 pub live audible_pose: Pose = if @is_muted { still } else { stage.pose }
 
@@ -37,19 +42,24 @@ action start_audio() {
   overlap if running
 
   if not window.supports("AudioContext") {
-    @is_unavailable = true
+    @has_start_failed = true
     return
   }
 
   if @audio is none {
     @audio = AudioContext(latency_hint: :interactive, sample_rate: sample_rate) catch _ {
-      @is_unavailable = true
+      @has_start_failed = true
       return
     }
   }
 
   context = @audio else return
-  await context.resume() catch _ { @is_unavailable = true }
+  await context.resume() catch _ {
+    @has_start_failed = true
+    return
+  }
+
+  @has_start_failed = false
 }
 
 // Each beat of the count-in gets a short knock.
@@ -75,7 +85,7 @@ task sing {
   context = @audio else return
   rate = context.sample_rate
   var (node, synth) = await sound.keep(context, () => Synth(rate), Synth.fill) else {
-    @is_unavailable = true
+    @has_thread_failed = true
     return
   }
 
