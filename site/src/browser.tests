@@ -47,3 +47,14 @@ test "nothing that's done at random breaks the page" {
   set_time_limit(180s)
   open_tab("/").run_random_steps(40)
 }
+
+test "on a phone that's on its side, a tap on a key doesn't scroll the ribbons away" {
+  set_time_limit(120s)
+  tab = open_tab("/")
+  tab.resize(667, 331)
+  tab.scroll_by(css(".seats"), 0.0, 1000.0)
+  before = tab.bounding_box(css(".sheet")).y
+  tab.tap("Breath: big")
+  wait(500ms)
+  expect tab.bounding_box(css(".sheet")).y == before
+}
