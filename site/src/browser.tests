@@ -58,3 +58,28 @@ test "on a phone that's on its side, a tap on a key doesn't scroll the ribbons a
   wait(500ms)
   expect tab.bounding_box(css(".sheet")).y == before
 }
+
+test "no tap or click scrolls the page, however far it is from the main button" {
+  set_time_limit(120s)
+  tab = open_tab("/")
+  tab.resize(667, 240)
+  for (edge, targets) in [
+    (
+      1000.0,
+      [
+        css(".mouth .keycap:last-child"),
+        css(".pitch .players button:last-child"),
+        css(".mouth .lanes"),
+      ],
+    ),
+    (-1000.0, [css("h1"), css(".toolbar button:first-child"), css(".deck button:first-child")]),
+  ] {
+    tab.scroll_by(css(".seats"), 0.0, edge)
+    before = tab.bounding_box(css("h1")).y
+    for target in targets {
+      tab.tap(target)
+      tab.click(target)
+      expect tab.bounding_box(css("h1")).y == before and tab.is_focused(css("#sing"))
+    }
+  }
+}
