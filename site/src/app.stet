@@ -1,4 +1,5 @@
 // Three Players, One Sigh. This lays out the page, and hears the keyboard.
+import browser
 import widgets/tooltips
 import ./state/controls
 import ./state/speaker { Loudspeaker }
@@ -38,9 +39,12 @@ fn key_up(event: KeyEvent) {
 }
 
 // A click leaves the focus on the main button, so that Space always starts the next take. Someone
-// who's getting around by the keyboard keeps their place.
+// who's getting around by the keyboard keeps their place, and the page stays where it was scrolled
+// to.
 fn refocus(event: PointerEvent) {
-  if event.click_count > 0 { Window.focus("sing") }
+  if event.click_count == 0 { return }
+  button = document.get_element_by_id("sing") else panic("the main button is always drawn")
+  button.focus(prevent_scroll: true)
 }
 
 view Page() {
