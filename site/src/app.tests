@@ -135,3 +135,10 @@ test "the browser's shortcuts aren't played" {
   tab.key_down("f")
   expect lit_keys(tab).is_empty()
 }
+
+test "a finger that brushes a key doesn't let go of it for the player who's holding it" {
+  tab = open_tab("/")
+  tab.key_down("f")
+  tab.tap("Breath: big")
+  expect lit_keys(tab) == ["big"]
+}
