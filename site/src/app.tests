@@ -142,3 +142,22 @@ test "a finger that brushes a key doesn't let go of it for the player who's hold
   tab.tap("Breath: big")
   expect lit_keys(tab) == ["big"]
 }
+
+test "a key is down for as long as the keyboard or any finger holds it" {
+  set_time_limit(120s)
+  tab = open_tab("/")
+
+  // Holder 0 is the keyboard. Each holder presses and lets go once for every choice of the others.
+  var is_holding = [false; 3]
+  for holder in [0, 0, 1, 0, 0, 1, 2, 0, 0, 1, 0, 1, 1, 2, 1, 2, 2, 1, 2, 0, 2, 2, 1, 2] {
+    is_holding[holder] = not is_holding[holder]
+    match (holder, is_holding[holder]) {
+      (0, true) => tab.key_down("f")
+      (0, false) => tab.key_up("f")
+      (_, true) => tab.finger_down("Breath: big", 10.0 * F64(holder), 10.0, finger: holder)
+      (_, false) => tab.finger_up(finger: holder)
+    }
+
+    expect lit_keys(tab).has("big") == is_holding.has(true)
+  }
+}
