@@ -27,14 +27,14 @@ fn key_down(event: KeyEvent) {
 
   control = controls.keymap.control_for(event.code) else return
   event.prevent_default()
-  if not event.repeat { stage.press(control, event.time_stamp) }
+  if not event.repeat { stage.press(control, :keyboard, event.time_stamp) }
 }
 
 fn key_up(event: KeyEvent) {
   // A Mac doesn't report the keys that were let go while Command was down.
   if event.key == "Meta" { return stage.interrupt() }
   if controls.keymap.control_for(event.code) is some(control) {
-    stage.release(control, event.time_stamp)
+    stage.release(control, :keyboard, event.time_stamp)
   }
 }
 

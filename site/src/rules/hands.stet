@@ -2,8 +2,13 @@
 import ./keymap { Control }
 import ./parts { Level, Part, Pose, Step, Trio, rest, trio }
 
+// A key on the screen can be held by several fingers at once, and by the real key as well.
+pub type Holder = keyboard | pointer(id: Int)
+
+data Grip { step: Step, holder: Holder }
+
 // Each player's keys are in the order that they were pressed.
-pub type Hands { held: Trio<List<Step>> }
+pub type Hands { held: Trio<List<Grip>> }
 
 pub fn Hands.new() -> Hands {
   claim every part: Part { result.level(part) == rest }
@@ -12,7 +17,13 @@ pub fn Hands.new() -> Hands {
   Hands { held: Trio { breath: [], pitch: [], mouth: [] } }
 }
 
-spec fn Hands.is_down(self, control: Control) -> Bool { @held.of(control.part).has(control.step) }
+spec fn Hands.is_held(self, control: Control, holder: Holder) -> Bool {
+  @held.of(control.part).has(Grip { step: control.step, holder })
+}
+
+spec fn Hands.is_down(self, control: Control) -> Bool {
+  @held.of(control.part).any(grip => grip.step == control.step)
+}
 
 // The newest key wins, so a player can roll from one to the next without a gap.
 pub fn Hands.level(self, part: Part) -> Level {
@@ -20,7 +31,7 @@ pub fn Hands.level(self, part: Part) -> Level {
   claim (result == rest) == (every step: Step { not @is_down(Control { part, step }) })
   claim if Step.of(result) is some(step) { @is_down(Control { part, step }) }
 
-  @held.of(part).last() else rest
+  @held.of(part).last()?.step else rest
 }
 
 pub fn Hands.pose(self) -> Pose {
@@ -29,44 +40,56 @@ pub fn Hands.pose(self) -> Pose {
   trio(part => @level(part))
 }
 
-pub fn Hands.press(edit self, control: Control) {
+pub fn Hands.press(edit self, control: Control, holder: Holder) {
   claim @level(control.part) == control.step
   claim every part: Part {
     part == control.part or @level(part) == (old self).level(part)
   }
 
-  // No other key goes down or comes up, and the rest keep their order.
+  // No other key goes down or comes up, for any holder, and the rest keep their order.
   claim every other: Control {
-    @is_down(other) == (other == control or (old self).is_down(other))
+    every anyone: Holder {
+      @is_held(other, anyone)
+        == ((other, anyone) == (control, holder) or (old self).is_held(other, anyone))
+    }
   }
 
   claim every part: Part {
     part == control.part or @held.of(part) == (old @held).of(part)
   }
 
+  spec pressed = Grip { step: control.step, holder }
   claim @held.of(control.part)
-    == (old @held).of(control.part).filter(step => step != control.step) + [control.step]
+    == (old @held).of(control.part).filter(grip => grip != pressed) + [pressed]
 
-  @release(control)
-  @held.of(control.part).push(control.step)
+  @release(control, holder)
+  @held.of(control.part).push(Grip { step: control.step, holder })
 }
 
-pub fn Hands.release(edit self, control: Control) {
-  claim @level(control.part) != control.step
+pub fn Hands.release(edit self, control: Control, holder: Holder) {
+  // The key only sounds on if someone else is holding it too.
+  claim if @level(control.part) == control.step {
+    (old @held).of(control.part).any(grip => grip.step == control.step and grip.holder != holder)
+  }
+
   claim every part: Part {
     part == control.part or @level(part) == (old self).level(part)
   }
 
-  // No other key goes down or comes up, and the rest keep their order.
+  // No other key goes down or comes up, for any holder, and the rest keep their order.
   claim every other: Control {
-    @is_down(other) == (other != control and (old self).is_down(other))
+    every anyone: Holder {
+      @is_held(other, anyone)
+        == ((other, anyone) != (control, holder) and (old self).is_held(other, anyone))
+    }
   }
 
   claim every part: Part {
     part == control.part or @held.of(part) == (old @held).of(part)
   }
 
-  claim @held.of(control.part) == (old @held).of(control.part).filter(step => step != control.step)
+  spec released = Grip { step: control.step, holder }
+  claim @held.of(control.part) == (old @held).of(control.part).filter(grip => grip != released)
 
-  @held.of(control.part).retain(step => step != control.step)
+  @held.of(control.part).retain(grip => grip != Grip { step: control.step, holder })
 }

@@ -1,6 +1,6 @@
 // What the people at the keyboard are doing.
 import storage
-import ../rules/hands { Hands }
+import ../rules/hands { Hands, Holder }
 import ../rules/keymap { Control, Key, Keymap }
 
 live saved_keymap = storage.slot("keymap", Keymap())
@@ -10,9 +10,9 @@ var hands = Hands()
 
 pub live pose = @hands.pose()
 
-pub fn press(control: Control) { @hands.press(control) }
+pub fn press(control: Control, holder: Holder) { @hands.press(control, holder) }
 
-pub fn release(control: Control) { @hands.release(control) }
+pub fn release(control: Control, holder: Holder) { @hands.release(control, holder) }
 
 pub fn release_all() { @hands = Hands() }
 

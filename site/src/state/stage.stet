@@ -1,5 +1,6 @@
 // What's happening on the stage, from one frame to the next.
 import ../rules/cards { Card, Tempo }
+import ../rules/hands { Holder }
 import ../rules/keymap { Control }
 import ../rules/parts { Cast, Part, Player, Pose, Trio, accompany, still }
 import ../rules/phrase { Phrase, pose_at, tick_ms }
@@ -113,14 +114,14 @@ pub fn seat(part: Part, player: Player) {
 }
 
 // A key counts from the event's own time, so a slow screen doesn't make anyone late.
-pub fn press(control: Control, time: F64) {
+pub fn press(control: Control, holder: Holder, time: F64) {
   record_until(time)
-  controls.press(control)
+  controls.press(control, holder)
 }
 
-pub fn release(control: Control, time: F64) {
+pub fn release(control: Control, holder: Holder, time: F64) {
   record_until(time)
-  controls.release(control)
+  controls.release(control, holder)
 }
 
 fn record_until(time: F64) {

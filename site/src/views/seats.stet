@@ -49,10 +49,12 @@ view KeyCap(control: Control) {
     tabindex="-1"
     aria-label="{control.part.title}: {@name}"
     aria-pressed={stage.pose.of(control.part) == control.step}
-    on.pointerdown={if event.button == 0 { stage.press(control, event.time_stamp) }}
+    on.pointerdown={
+      if event.button == 0 { stage.press(control, :pointer(event.id), event.time_stamp) }
+    }
     on.pointermove={}
-    on.pointerup={stage.release(control, event.time_stamp)}
-    on.pointercancel={stage.release(control, event.time_stamp)}
+    on.pointerup={stage.release(control, :pointer(event.id), event.time_stamp)}
+    on.pointercancel={stage.release(control, :pointer(event.id), event.time_stamp)}
     on.contextmenu.prevent={}
   >
     <b>{controls.keymap.key_for(control).label}</b>
