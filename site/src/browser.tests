@@ -83,3 +83,13 @@ test "no tap or click scrolls the page, however far it is from the main button" 
     }
   }
 }
+
+test "Space starts a take while the mouse is holding a key on the screen" {
+  set_time_limit(120s)
+  tab = open_tab("/")
+  tab.point_at("Breath: big", 10.0, 10.0)
+  tab.pointer_down()
+  tab.press("space")
+  expect tab.texts(css(".count")) == ["3"]
+  expect tab.attribute("Breath: big", "aria-pressed") == "true"
+}
