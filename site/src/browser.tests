@@ -1,5 +1,6 @@
 // These run in Chromium, with the real loudspeaker.
 import test_tabs { css, open_tab, role, wait }
+import ./rules/parts { Part, step_name, steps }
 
 with test_tabs
 
@@ -92,4 +93,20 @@ test "Space starts a take while the mouse is holding a key on the screen" {
   tab.press("space")
   expect tab.texts(css(".count")) == ["3"]
   expect tab.attribute("Breath: big", "aria-pressed") == "true"
+}
+
+test "no key on the screen takes the focus from the main button, by either mouse button" {
+  set_time_limit(120s)
+  tab = open_tab("/")
+  for part in Part.all {
+    for step in steps {
+      label = "{part.title}: {step_name(part, step)}"
+      tab.point_at(label, 10.0, 10.0)
+      tab.pointer_down()
+      expect tab.is_focused(css("#sing"))
+      tab.pointer_up()
+      tab.right_click(label)
+      expect tab.is_focused(css("#sing"))
+    }
+  }
 }
