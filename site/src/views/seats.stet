@@ -40,7 +40,8 @@ view Choice(part: Part, player: Player, label: Str) {
   </button>
 }
 
-// A key on the screen lights up with the real one, and can be held by a finger in its place.
+// A key on the screen lights up with the real one, and can be held by a finger in its place. It
+// never takes the focus, which Space needs on the main button.
 view KeyCap(control: Control) {
   live name = step_name(control.part, control.step)
 
@@ -52,6 +53,7 @@ view KeyCap(control: Control) {
     on.pointerdown={
       if event.button == 0 { stage.press(control, :pointer(event.id), event.time_stamp) }
     }
+    on.mousedown.prevent={}
     on.pointermove={}
     on.pointerup={stage.release(control, :pointer(event.id), event.time_stamp)}
     on.pointercancel={stage.release(control, :pointer(event.id), event.time_stamp)}
