@@ -1,0 +1,20 @@
+#!/usr/bin/env node
+// Reads the colors that a real browser gives to the deck, which a page test can't.
+import assert from "node:assert/strict";
+import { runTests, until } from "./support/chromium.mjs";
+
+// This runs in the page. It lists the colors of each card's stars.
+function starColors() {
+  return [...document.querySelectorAll(".deck button")]
+    .map(card => [...card.querySelectorAll(".stars span")].map(star => getComputedStyle(star).color));
+}
+
+await runTests({
+  async "the stars that are still to be earned show on a card that has just been chosen"(open) {
+    const tab = await open(() => {});
+    const [onPaper] = await tab.run(starColors);
+    await tab.click("Gasp");
+    await until("the card to be chosen", () => tab.texts(".deck [aria-pressed=true]"), ([card]) => card.startsWith("Gasp"));
+    assert.deepEqual((await tab.run(starColors))[2], onPaper);
+  },
+});
