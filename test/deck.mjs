@@ -10,11 +10,16 @@ function starColors() {
 }
 
 await runTests({
-  async "the stars that are still to be earned show on a card that has just been chosen"(open) {
+  async "the stars that are still to be earned show on every card, whichever is chosen"(open) {
     const tab = await open(() => {});
-    const [onPaper] = await tab.run(starColors);
-    await tab.click("Gasp");
-    await until("the card to be chosen", () => tab.texts(".deck [aria-pressed=true]"), ([card]) => card.startsWith("Gasp"));
-    assert.deepEqual((await tab.run(starColors))[2], onPaper);
+    const [onPaper, onNight] = await tab.run(starColors);
+    assert.notDeepEqual(onPaper, onNight);
+
+    const labels = (await tab.texts(".deck button")).map(text => text.replaceAll("★", ""));
+    for (const chosen of labels.toReversed()) {
+      await tab.click(chosen);
+      await until("the card to be chosen", () => tab.texts(".deck [aria-pressed=true]"), ([card]) => card.startsWith(chosen));
+      assert.deepEqual(await tab.run(starColors), labels.map(label => label === chosen ? onPaper : onNight));
+    }
   },
 });
