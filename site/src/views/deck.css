@@ -17,6 +17,8 @@ button:hover { background: #ffffff28 }
 button[aria-pressed="true"] { rotate: -3deg; background: var(--paper); color: var(--ink) }
 button.alive { box-shadow: inset 0 0 0 2px var(--pitch) }
 
-.stars { color: color-mix(in oklab, currentColor 22%, transparent); font-size: 0.8rem; line-height: 1 }
+/* Chromium doesn't keep a mix of currentColor up to date, so each background has its own. */
+.stars { color: color-mix(in oklab, var(--paper) 22%, transparent); font-size: 0.8rem; line-height: 1 }
+[aria-pressed="true"] .stars { color: color-mix(in oklab, var(--ink) 22%, transparent) }
 .earned { color: var(--part) }
 [aria-pressed="true"] .earned { color: var(--part-dark) }
