@@ -221,3 +221,10 @@ test "changing the speed clears a verdict on the old example" {
   tab.click("Slowly")
   expect scores(tab) == ["Breath", "Pitch", "Mouth"]
 }
+
+test "when all three lag, they're named as a list" {
+  tab = open_tab("/")
+  holds = whole_sigh.map(((key, from, to)) => (key, from, if from == 1440 { 3300 } else { to }))
+  perform(tab, holds)
+  expect status(tab) == "Nearly breathing. 229 of 300 points. Breath, Pitch and Mouth lagged."
+}
