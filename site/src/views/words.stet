@@ -57,6 +57,10 @@ fn offer_to_fill(verdict: Verdict) -> Text {
 
 fn titles(parts: [Part]) -> Text { parts.map(part => part.title).join(" and ") }
 
+expect titles([:pitch]) == "Pitch"
+expect titles([:breath, :mouth]) == "Breath and Mouth"
+expect titles(Part.all) == "Breath, Pitch and Mouth"
+
 // A difference of a few percent isn't worth a remark.
 fn pace(stretch: Int) -> Text {
   if stretch > 105 { return "You took {stretch - 100}% longer, which is fine." }
