@@ -55,7 +55,14 @@ fn offer_to_fill(verdict: Verdict) -> Text {
   "The page can play {titles(silent)} for you."
 }
 
-fn titles(parts: [Part]) -> Text { parts.map(part => part.title).join(" and ") }
+fn titles(parts: [Part]) -> Text {
+  names = parts.map(part => part.title)
+  if names is [first, second, third] {
+    "{first}, {second} and {third}"
+  } else {
+    names.join(" and ")
+  }
+}
 
 expect titles([:pitch]) == "Pitch"
 expect titles([:breath, :mouth]) == "Breath and Mouth"
