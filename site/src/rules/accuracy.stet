@@ -1,6 +1,6 @@
 // How closely one part of a take follows its example.
 import ./alignment { Alignment }
-import ./parts { Part, Pose, rest }
+import ./parts { Level, Part, Pose, rest }
 import ./phrase { level_at }
 import ./timing { grace }
 
@@ -25,6 +25,23 @@ pub fn accuracy(example: [Pose], sung: [Pose], part: Part, alignment: Alignment)
 
   claim if has_played and is_close { result == 100 }
 
+  // Someone who never holds a key that's asked for gets nothing, and full marks allow no wrong key
+  // while the example lasts, nor a rest in the middle of a note.
+  claim if result > 0 {
+    any tick in Int.min_value() + 3..Int.max_value() - 2 {
+      held = level_at(sung, part, alignment.take_tick(tick))
+      held != rest and is_asked_near(example, part, tick, held)
+    }
+  }
+
+  claim if result == 100 {
+    every tick in 0..example.size {
+      held = level_at(sung, part, alignment.take_tick(tick))
+      is_asked_near(example, part, tick, held)
+        or (held == rest and level_at(example, part, tick - 3) != level_at(example, part, tick + 3))
+    }
+  }
+
   first = min(0, alignment.place(0) / 100)
   last = max(example.size, alignment.place(sung.size) / 100)
   var hits: Size = 0, misses: Size = 0
@@ -32,6 +49,19 @@ pub fn accuracy(example: [Pose], sung: [Pose], part: Part, alignment: Alignment)
     invariant if is_close { misses == 0 }
     invariant if is_close and hits == 0 {
       every done in first..tick { level_at(sung, part, alignment.take_tick(done)) == rest }
+    }
+
+    invariant if hits > 0 {
+      any done in first..tick {
+        held = level_at(sung, part, alignment.take_tick(done))
+        held != rest and is_asked_near(example, part, done, held)
+      }
+    }
+
+    invariant if misses == 0 {
+      every done in first..tick {
+        mark(example, part, done, level_at(sung, part, alignment.take_tick(done))) != :miss
+      }
     }
 
     match mark(example, part, tick, level_at(sung, part, alignment.take_tick(tick))) {
@@ -42,6 +72,10 @@ pub fn accuracy(example: [Pose], sung: [Pose], part: Part, alignment: Alignment)
   }
 
   if hits == 0 { 0 } else { 100 * hits / (hits + misses) }
+}
+
+spec fn is_asked_near(example: [Pose], part: Part, tick: Int, level: Level) -> Bool {
+  level == level_at(example, part, tick - 3) or level == level_at(example, part, tick + 3)
 }
 
 // No note is shorter than this window, so its two ends show all that's asked for within it. Around

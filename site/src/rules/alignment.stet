@@ -27,6 +27,16 @@ pub proof fn never_runs_backward(alignment: Alignment, earlier: Int, later: Int)
   claim alignment.place(earlier) < alignment.place(later)
 }
 
+// Ribbons are drawn by `place` and judged by `take_tick`, so the two have to agree. A tick of the
+// example falls within the tick of the take that goes with it.
+pub proof fn is_drawn_where_it_is_judged(alignment: Alignment, tick: Int) {
+  spec judged = alignment.take_tick(tick)
+
+  require judged < Int.max_value()
+
+  claim alignment.place(judged) <= tick * 100 <= alignment.place(judged + 1)
+}
+
 // Finds the one alignment that suits the three parts best.
 pub fn align(example: [Pose], sung: [Pose]) -> Alignment {
   voters = Part.all.map(part => cues(example, sung, part))

@@ -99,9 +99,15 @@ fn nearest(ticks: [Int], target: Int) -> Int? { ticks.min_by(tick => (tick - tar
 pub type Timing = unanswered | on_time | led(ms: Int) | lagged(ms: Int) | uneven
 
 pub fn timing(given: [Answer]) -> Timing {
-  // Nobody is blamed for something that they never did.
-  claim if result is :led(_) { given.any(answer => answer.late_ms < 0) }
-  claim if result is :lagged(_) { given.any(answer => answer.late_ms > 0) }
+  // Nobody is blamed for something that they never did, or for more than they ever did.
+  claim if result is :led(ms) { ms > 60 and given.any(answer => answer.late_ms <= -ms) }
+  claim if result is :lagged(ms) { ms > 60 and given.any(answer => answer.late_ms >= ms) }
+
+  // Someone who's always more than 60 ms early is said to have led, and likewise for late.
+  claim if not given.is_empty() and given.all(answer => answer.late_ms < -60) { result is :led(_) }
+  claim if not given.is_empty() and given.all(answer => answer.late_ms > 60) {
+    result is :lagged(_)
+  }
 
   // Someone who's always within 60 ms is on time, and someone who never is isn't.
   claim (result == :unanswered) == given.is_empty()
