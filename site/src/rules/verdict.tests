@@ -1,5 +1,5 @@
 import ./alignment { Stretch, as_counted }
-import ./cards { Card }
+import ./cards { Card, Tempo }
 import ./helpers { imitate, on_time, sing, three_people }
 import ./parts { Cast, Level, Pose, Step, still }
 import ./phrase { Phrase, level_at }
@@ -194,5 +194,22 @@ test "the right keys in the right order each answer their own cue, however they'
       given = answers(cues(example, sung, part), as_counted)
       expect given.map(answer => answer.tick) == changes
     }
+  }
+}
+
+test "a faithful copy of any card earns full marks, at any pace and from any start" (
+  card: Card,
+  tempo: Tempo,
+  stretch: Stretch,
+  late: u8,
+) {
+  set_time_limit(120s)
+  example = card.example(tempo)
+  start = Int(late) % (30 + example.size + 20) - 30
+  verdict = Verdict(sing(example, imitate(example, trio(_ => start), stretch)))
+  expect verdict.total() == 300
+  for part in Part.all {
+    Ribbon { answers: given, missed, .. } = verdict.ribbons.of(part)
+    expect missed.is_empty() and given.all(answer => answer.is_on_time())
   }
 }

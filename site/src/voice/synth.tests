@@ -88,3 +88,23 @@ test "no run of poses clips, and letting go brings silence" (poses: List<Pose>, 
   _ = render(edit synth, 250)
   expect loudness(render(edit synth, 2)) < 0.0001
 }
+
+// The sharpest corner in the wave. A click is a corner that's far sharper than the voice's own.
+fn sharpest(samples: [F64]) -> F64 {
+  var most = 0.0
+  for i in 2..samples.size {
+    most = max(most, (samples[i] - 2.0 * samples[i - 1] + samples[i - 2]).abs())
+  }
+
+  most
+}
+
+test "no change of keys makes a click" (from: Pose, to: Pose) {
+  set_time_limit(120s)
+  var synth = Synth(sample_rate)
+  synth.set_pose(from)
+  var samples = render(edit synth, 100)
+  synth.set_pose(to)
+  samples += render(edit synth, 100)
+  expect sharpest(samples) < 0.02
+}
