@@ -96,10 +96,6 @@ fn longest_rest(phrase: [Pose], part: Part) -> Int {
       not plays(phrase, part, 0, tick)
     }
 
-    invariant every done in 0..(last_held else 0) {
-      if plays(phrase, part, 0, done + 1) { plays(phrase, part, done + 1, done + 2 + longest) }
-    }
-
     if pose.of(part) == rest { continue }
     if last_held is some(held) { longest = max(longest, tick - held - 1) }
     last_held = tick
@@ -149,21 +145,18 @@ pub proof fn a_part_is_never_cut_short(
     silent_from = sung.size - final_silence(example)
     prove came_in < silent_from
     reached = (silent_from - start) * 100 / stretch
-    prove (came_in - start) * 100 / stretch <= reached < last
     prove plays(example, part, 0, reached + 1) and plays(example, part, reached + 1, example.size)
     longest = longest_rest(example, part)
-    prove plays(example, part, reached + 1, reached + 2 + longest)
+
+    // But a note there would have been sung during the silence, so there can't be one.
     prove every note in reached + 1..min(reached + 2 + longest, example.size) {
       example[note].of(part) == rest
     } by {
       at = start + (note * stretch + 99) / 100
       prove silent_from < at < sung.size - 1
-      (before, here, after) = (
-        (at - 1 - start) * 100 / stretch,
-        (at - start) * 100 / stretch,
-        (at + 1 - start) * 100 / stretch,
-      )
-      prove note <= here <= note + 1
+
+      // A fast copy may skip this tick of the note, but then it has one of its neighbors.
+      (before, here) = ((at - 1 - start) * 100 / stretch, (at - start) * 100 / stretch)
       prove here == note or before == note - 1
       prove sung[at].of(part) == rest and sung[at - 1].of(part) == rest
     }
