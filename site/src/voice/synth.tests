@@ -108,3 +108,16 @@ test "no change of keys makes a click" (from: Pose, to: Pose) {
   samples += render(edit synth, 100)
   expect sharpest(samples) < 0.02
 }
+
+// The throat rounds off a sudden breath, so that would leave no corner for the test above to find.
+test "a breath fades in and out, and doesn't start or stop dead" (pitch: Level, mouth: Level) {
+  steady = loudness(held(3, pitch, mouth))
+  var synth = Synth(sample_rate)
+  synth.set_pose(Trio { breath: 0, pitch, mouth })
+  _ = render(edit synth, 225)
+  synth.set_pose(Trio { breath: 3, pitch, mouth })
+  expect loudness(render(edit synth, 4)) < 0.25 * steady
+  _ = render(edit synth, 225)
+  synth.set_pose(Trio { breath: 0, pitch, mouth })
+  expect loudness(render(edit synth, 16)[1024..]) > 0.25 * steady
+}
