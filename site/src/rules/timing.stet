@@ -80,8 +80,8 @@ fn is_in_order(given: [Answer], alignment: Alignment) -> Bool {
 fn answering_tick(cue: Cue, alignment: Alignment) -> Int? {
   due = alignment.take_tick(cue.asked.tick)
   all_due = cue.written.map(tick => alignment.take_tick(tick))
-  if all_due.size == cue.made.size { return cue.made[try all_due.find(due)] }
-  mutually_nearest(cue.made, due, all_due)
+  if all_due.size != cue.made.size { return mutually_nearest(cue.made, due, all_due) }
+  cue.made[cue.written.find(cue.asked.tick) else panic("a cue is one of the example's moves")]
 }
 
 // The move that's nearest to `due`, if it's within reach, and none of `all_due` is nearer to it.
