@@ -45,6 +45,10 @@ pub fn shifted(holds: [Hold], ms: Int) -> List<Hold> {
   holds.map(((key, from, to)) => (key, from + ms, to + ms))
 }
 
+pub fn stretched(holds: [Hold], percent: Int) -> List<Hold> {
+  holds.map(((key, from, to)) => (key, from * percent / 100, to * percent / 100))
+}
+
 // Starts a take, and plays it until its last key comes up.
 pub fn play(tab: BrowserTab, holds: [Hold]) {
   tab.click(css("#sing"))

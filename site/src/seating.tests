@@ -1,6 +1,9 @@
 // Giving seats to the page.
 import test_tabs { css, open_tab, wait }
-import ./helpers { Unplugged, heard, lit_keys, perform, scores, sigh_pitch, status }
+import ./helpers {
+  Unplugged, heard, lit_keys, perform, scores, shifted, sigh_breath, sigh_mouth, sigh_pitch, status,
+  stretched,
+}
 import ./rules/parts { Part, step_name, steps }
 import ./state/speaker { Loudspeaker }
 
@@ -98,4 +101,41 @@ test "no button that leaves the seats, the card and the speed as they are drops 
   for label in ["Mute", "Unmute"] { tab.click(label) }
   wait(8s)
   expect status(tab) == "Not a peep! 0 of 200 points."
+}
+
+test "two people who come in after the page's breath has run out earn nothing" {
+  tab = open_tab("/")
+  tab.click("Page plays Breath")
+  perform(tab, shifted(sigh_pitch + sigh_mouth, 2800))
+  expect status(tab) == "Still a little wooden. 0 of 200 points. Pitch and Mouth lagged."
+  expect scores(tab) == [
+    "Breath The page: no points On time",
+    "Pitch 0 of 100 Lagged by 2800 ms",
+    "Mouth 0 of 100 Lagged by 2800 ms",
+  ]
+  expect tab.count(css(".starred")) == 0 and tab.count(css(".earned")) == 0
+}
+
+test "two people who start late together lag behind the page" {
+  tab = open_tab("/")
+  tab.click("Page plays Mouth")
+  perform(tab, shifted(sigh_breath + sigh_pitch, 400))
+  expect status(tab) == "Still a little wooden. 99 of 200 points. Breath and Pitch lagged."
+  expect scores(tab) == [
+    "Breath 54 of 100 Lagged by 400 ms",
+    "Pitch 45 of 100 Lagged by 400 ms",
+    "Mouth The page: no points On time",
+  ]
+}
+
+test "two people who slow down together lag behind the page, and aren't told that it's fine" {
+  tab = open_tab("/")
+  tab.click("Page plays Mouth")
+  perform(tab, stretched(sigh_breath + sigh_pitch, 125))
+  expect status(tab) == "Nearly breathing. 135 of 200 points. Breath and Pitch lagged."
+  expect scores(tab) == [
+    "Breath 69 of 100 Lagged by 300 ms",
+    "Pitch 66 of 100 Lagged by 270 ms",
+    "Mouth The page: no points On time",
+  ]
 }
