@@ -3,7 +3,7 @@ import ./accuracy { Percent, accuracy }
 import ./alignment { Alignment, align }
 import ./moves { Cue, cues }
 import ./parts { Part, Player, Trio, trio }
-import ./take { Take }
+import ./take { Take, run_up }
 import ./timing { Answer, answers }
 
 // A part that earns this many points earns a star.
@@ -33,6 +33,10 @@ pub type Verdict {
   // A part that the page played earns no points.
   claim every part: Part {
     @attempt.cast.of(part) == :person or @ribbons.of(part).points == 0
+  }
+  // People who sing beside the page are judged on its clock.
+  claim every part: Part {
+    if @attempt.cast.of(part) == :page { @alignment.start == run_up and @alignment.stretch == 100 }
   }
 
 spec fn unanswered(asked: [Cue], alignment: Alignment) -> [Int] {

@@ -213,3 +213,19 @@ test "a faithful copy of any card earns full marks, at any pace and from any sta
     expect missed.is_empty() and given.all(answer => answer.is_on_time())
   }
 }
+
+test "the page meets every cue on the tick, whatever the people beside it do" (
+  card: Card,
+  tempo: Tempo,
+  others: Cast,
+  seat: Part,
+  slips: List<Slip>,
+  stretch: Stretch,
+  late: u8,
+) {
+  example = card.example(tempo)
+  cast = trio(part => if part == seat { Player.page } else { others.of(part) })
+  phrase = with_slips(imitate(example, trio(_ => Int(late) - 30), stretch), slips)
+  Ribbon { answers: given, missed, .. } = Verdict(sing(example, phrase, cast)).ribbons.of(seat)
+  expect missed.is_empty() and given.all(answer => answer.late_ms == 0)
+}
