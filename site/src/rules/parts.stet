@@ -50,6 +50,12 @@ pub type Player = person | page
 // Who sits in each seat. A seat has one player, and plays one part.
 pub type Cast = Trio<Player>
 
+pub fn has_page(cast: Cast) -> Bool {
+  claim result == (any part: Part { cast.of(part) == :page })
+
+  Part.all.any(part => cast.of(part) == :page)
+}
+
 // Each part of the voice comes from whoever has its seat, and from nobody else.
 pub fn combine(cast: Cast, people: Pose, page: Pose) -> Pose {
   claim every part: Part {

@@ -1,8 +1,8 @@
 // The judgment of a finished take.
 import ./accuracy { Percent, accuracy }
-import ./alignment { Alignment, align }
+import ./alignment { Alignment, align, as_counted }
 import ./moves { Cue, cues }
-import ./parts { Part, Player, Trio, trio }
+import ./parts { Part, Player, Trio, has_page, trio }
 import ./take { Take, run_up }
 import ./timing { Answer, answers }
 
@@ -55,9 +55,10 @@ pub proof fn no_cue_goes_unmarked(verdict: Verdict, part: Part) {
 
 pub fn Verdict.new(attempt: Take) -> Verdict {
   claim result.attempt == attempt
-  claim result.alignment == align(attempt.example, attempt.sung)
+  claim has_page(attempt.cast) or result.alignment == align(attempt.example, attempt.sung)
 
-  alignment = align(attempt.example, attempt.sung)
+  // The page can't follow anyone, so it sets the time whenever it has a seat.
+  alignment = if has_page(attempt.cast) { as_counted } else { align(attempt.example, attempt.sung) }
   Verdict { attempt, alignment, ribbons: trio(part => ribbon(attempt, part, alignment)) }
 }
 

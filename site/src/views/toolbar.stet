@@ -57,7 +57,7 @@ view Help(on.close) {
       <li><b>"Listen "</b> "to the card, and watch your own ribbon."</li>
       <li>
         <b>"Sing it back. "</b>
-        "After the count, hold each key for as long as its bar. Three people can choose any pace from half speed to double, as long as they agree. The page always keeps the card's pace."
+        "After the count, hold each key for as long as its bar. Three people can start late, and choose any pace from half speed to double, as long as they agree. If the page has a seat, it sets the time, so come in on the count and keep the card's pace."
       </li>
       <li>
         <b>"See who led and who lagged. "</b>
