@@ -1,0 +1,57 @@
+// Three people, who lead or lag only against each other.
+import test_tabs { BrowserTab, css, open_tab }
+import ./helpers { Hold, Unplugged, perform, scores, shifted, status, stretched, whole_sigh }
+import ./state/speaker { Loudspeaker }
+
+with test_tabs, Loudspeaker = Unplugged {}
+
+// The three parts of the question, with its last note held for 600 ms too long.
+const long_breath: List<Hold> = [("s", 0, 560), ("d", 560, 2600)]
+const long_pitch: List<Hold> = [("j", 0, 560), ("h", 560, 1280), ("k", 1280, 2600)]
+const long_mouth: List<Hold> = [("left", 0, 560), ("down", 560, 1280), ("right", 1280, 2600)]
+
+fn sing_question(holds: [Hold]) -> BrowserTab {
+  tab = open_tab("/")
+  tab.click("Question")
+  perform(tab, holds)
+  tab
+}
+
+test "three people choose their own start and pace" {
+  tab = open_tab("/")
+  perform(tab, shifted(stretched(whole_sigh, 125), 1000))
+  expect status(tab) == "It's alive! 300 of 300 points. You took 26% longer, which is fine."
+  expect tab.texts(css(".timing")) == List.filled(3, "On time")
+}
+
+test "three who hold a note too long together are on time, and the marks still follow the card" {
+  tab = sing_question(long_breath + long_pitch + long_mouth)
+  expect status(tab)
+    == "It's alive! 269 of 300 points. Together, but off the card's rhythm. You took 28% longer, which is fine."
+  expect scores(tab)
+    == ["Breath 97 of 100 On time", "Pitch 86 of 100 On time", "Mouth 86 of 100 On time"]
+  expect tab.texts(css(".pitch .mark small")) == ["140 early", "340 early"]
+}
+
+test "if one of them is also behind the others, that one alone is named" {
+  tab = sing_question(long_breath + long_pitch + shifted(long_mouth, 200))
+  expect status(tab)
+    == "It's alive! 269 of 300 points. Mouth lagged. You took 30% longer, which is fine."
+  expect tab.texts(css(".timing")) == ["On time", "On time", "Lagged by 150 ms"]
+}
+
+test "someone whose friends never touch a key is measured against the card" {
+  expect scores(sing_question(long_pitch)) == [
+    "Breath 0 of 100 Missed every cue",
+    "Pitch 79 of 100 Lagged by 150 ms",
+    "Mouth 0 of 100 Missed every cue",
+  ]
+}
+
+test "two who move together beside a silent seat are on time, and nothing is said about rhythm" {
+  tab = sing_question(long_pitch + long_mouth)
+  expect scores(tab)
+    == ["Breath 0 of 100 Missed every cue", "Pitch 79 of 100 On time", "Mouth 79 of 100 On time"]
+  expect status(tab)
+    == "Still a little wooden. 158 of 300 points. The page can play Breath for you."
+}
