@@ -4,7 +4,7 @@ import ./alignment { Alignment, align, as_counted }
 import ./moves { Cue, cues }
 import ./parts { Part, Player, Trio, has_page, trio }
 import ./take { Take, run_up }
-import ./timing { Answer, answers }
+import ./timing { Answer, Timing, answers, timing }
 
 // A part that earns this many points earns a star.
 pub const star_points = 85
@@ -85,6 +85,34 @@ fn ribbon(attempt: Take, part: Part, alignment: Alignment) -> Ribbon {
 }
 
 pub fn Verdict.points(self, part: Part) -> Percent { @ribbons.of(part).points }
+
+// What a part's row and the summary both say of it.
+pub fn Verdict.timing(self, part: Part) -> Timing { timing(@ribbons.of(part).answers) }
+
+// People who make their shared moves at the same instant are on time, however far they are from
+// the card. That goes for anyone who answered a cue along with someone else.
+pub proof fn moving_as_one_is_on_time(verdict: Verdict, part: Part, partner: Part) {
+  spec ribbons = verdict.ribbons
+
+  require not has_page(verdict.attempt.cast), partner != part
+  require any own in ribbons.of(part).answers {
+    ribbons.of(partner).answers.any(other => other.asked.tick == own.asked.tick)
+  }
+
+  require every first: Part {
+    every second: Part {
+      move_as_one(ribbons.of(first).answers, ribbons.of(second).answers)
+    }
+  }
+
+  claim verdict.timing(part) == :on_time
+}
+
+spec fn move_as_one(first: [Answer], second: [Answer]) -> Bool {
+  every one in first {
+    every other in second { one.asked.tick != other.asked.tick or one.tick == other.tick }
+  }
+}
 
 // The parts that people played.
 pub fn Verdict.people(self) -> List<Part> {

@@ -3,7 +3,6 @@ import ./cards { Card, Tempo }
 import ./helpers { imitate, on_time, sing, three_people }
 import ./parts { Cast, Level, Pose, Step, still }
 import ./phrase { Phrase, level_at }
-import ./timing { timing }
 
 const sigh = Card.sigh.example(:natural)
 
@@ -13,7 +12,7 @@ test "a faithful copy earns full marks at any pace" {
   example = Card.all[each(0..9)].example(:natural)
   verdict = Verdict(sing(example, imitate(example, stretch: each(50, 77, 100, 133, 200))))
   expect verdict.total() == 300 and verdict.is_alive()
-  expect Part.all.all(part => timing(verdict.ribbons.of(part).answers) == :on_time)
+  expect Part.all.all(part => verdict.timing(part) == :on_time)
 }
 
 test "a faithful copy earns full marks at half speed, even if it starts late" {
@@ -24,8 +23,7 @@ test "a faithful copy earns full marks at half speed, even if it starts late" {
 
 test "the leader and the laggard are named, and only they lose points" {
   verdict = Verdict(sing(sigh, imitate(sigh, Trio { breath: -8, pitch: 0, mouth: 12 })))
-  expect Part.all.map(part => timing(verdict.ribbons.of(part).answers))
-    == [:led(160), :on_time, :lagged(240)]
+  expect Part.all.map(part => verdict.timing(part)) == [:led(160), :on_time, :lagged(240)]
 
   // Breath misses 5 ticks at each of 4 cues, and hits 132 - 3 * 5. So that's 117 of 137.
   // Mouth misses 9 ticks at each of 3 cues, and hits 132 - 2 * 9. So that's 114 of 141.
@@ -43,7 +41,7 @@ test "someone who plays alone is measured against the page's time" (card: Card, 
   example = card.example(:natural)
   cast = trio(seat => if seat == part { Player.person } else { Player.page })
   verdict = Verdict(sing(example, imitate(example, trio(_ => 10)), cast))
-  expect timing(verdict.ribbons.of(part).answers) == :lagged(200)
+  expect verdict.timing(part) == :lagged(200)
 }
 
 test "a short gap between two keys costs nothing" {
@@ -158,7 +156,7 @@ test "a key that's never let go has missed its last cue, and isn't late for it" 
 test "a player who swaps two keys, but moves with the others, didn't lead" {
   swapped: List<Pose> = sigh.map(pose => Trio { ..pose, mouth: 3 - pose.mouth })
   verdict = Verdict(sing(sigh, imitate(swapped)))
-  expect timing(verdict.ribbons.mouth.answers) == :unanswered
+  expect verdict.timing(:mouth) == :unanswered
   expect verdict.ribbons.mouth.missed == [0, 72, 132]
 }
 
@@ -228,4 +226,62 @@ test "the page meets every cue on the tick, whatever the people beside it do" (
   phrase = with_slips(imitate(example, trio(_ => Int(late) - 30), stretch), slips)
   Ribbon { answers: given, missed, .. } = Verdict(sing(example, phrase, cast)).ribbons.of(seat)
   expect missed.is_empty() and given.all(answer => answer.late_ms == 0)
+}
+
+test "three people who move as one are on time, in any rhythm" (
+  card: Card,
+  tempo: Tempo,
+  lengths: [u8; 6],
+) {
+  // Each beat of the card lasts from a tenth as long as it should to twice as long.
+  example = card.example(tempo)
+  var sung = List<Pose>(), beat = 0, from = 0
+  for tick, pose in example {
+    if example.get(tick + 1) == pose { continue }
+    sung += List.filled((tick + 1 - from) * (10 + Int(lengths[beat]) % 191) / 100, pose)
+    (beat, from) = (beat + 1, tick + 1)
+  }
+
+  verdict = Verdict(sing(example, List.filled(run_up, still) + sung))
+  expect Part.all.all(part => verdict.timing(part) == :on_time)
+}
+
+// The README's rule for who led and who lagged, which goes through the card a tick at a time.
+fn plain_timing(verdict: Verdict, part: Part) -> Timing {
+  var from_others = List<Int>(), from_card = List<Int>()
+  for tick in 0..=verdict.attempt.example.size {
+    late = Part.all.map(
+      seat => verdict.ribbons.of(seat).answers
+        .first_where(answer => answer.asked.tick == tick)?.late_ms
+    )
+    own = late[Int(part)] else continue
+    from_card.push(own)
+    if verdict.people().size == 3 and late.count(ms => ms is not none) > 1 {
+      from_others.push(own - late.map(ms => ms else 0).sorted()[1])
+    }
+  }
+
+  counted = if from_others.is_empty() { from_card } else { from_others }
+  if counted.is_empty() { return :unanswered }
+  mean = counted.sum() / counted.size
+  if mean.abs() > 60 {
+    return if mean < 0 { :led(-mean) } else { :lagged(mean) }
+  }
+
+  if counted.sum(ms => ms.abs()) / counted.size > 60 { :uneven } else { :on_time }
+}
+
+test "any take gets the plain rule's leaders and laggards" (
+  card: Card,
+  page_seat: Part?,
+  slips: List<Slip>,
+  stretch: Stretch,
+  late: Trio<u8>,
+) {
+  set_time_limit(120s)
+  example = card.example(:natural)
+  cast = trio(part => if part == page_seat { Player.page } else { Player.person })
+  phrase = imitate(example, trio(part => Int(late.of(part) % 40) - 10), stretch)
+  verdict = Verdict(sing(example, with_slips(phrase, slips), cast))
+  for part in Part.all { expect verdict.timing(part) == plain_timing(verdict, part) }
 }

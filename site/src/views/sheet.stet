@@ -76,7 +76,7 @@ view Score(verdict: Verdict, part: Part) {
   } else {
     <p class="points">"The page: no points"</p>
   }
-  <p class="timing">{words.describe(verdict.ribbons.of(part))}</p>
+  <p class="timing">{words.describe(verdict, part)}</p>
 }
 
 // One note of the example, with the key that plays it.

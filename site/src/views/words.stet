@@ -1,11 +1,11 @@
 // What the page says about a take.
 import ../rules/parts { Part }
 import ../rules/phrase { notes }
-import ../rules/timing { Timing, timing }
-import ../rules/verdict { Ribbon, Verdict, star_points }
+import ../rules/timing { Timing }
+import ../rules/verdict { Verdict, star_points }
 
-pub fn describe(ribbon: Ribbon) -> Text {
-  overall: Text = match timing(ribbon.answers) {
+pub fn describe(verdict: Verdict, part: Part) -> Text {
+  overall: Text = match verdict.timing(part) {
     :unanswered => return "Missed every cue"
     :on_time => "On time"
     :led(ms) => "Led by {ms} ms"
@@ -13,7 +13,8 @@ pub fn describe(ribbon: Ribbon) -> Text {
     :uneven => "Early and late"
   }
 
-  if ribbon.missed.is_empty() { overall } else { "{overall}, missed {ribbon.missed.size}" }
+  missed = verdict.ribbons.of(part).missed
+  if missed.is_empty() { overall } else { "{overall}, missed {missed.size}" }
 }
 
 pub fn headline(verdict: Verdict) -> Str {
@@ -41,7 +42,7 @@ pub fn summary(verdict: Verdict) -> Text {
 }
 
 fn name_those(verdict: Verdict, verb: Str, fits: fn(Timing) -> Bool) -> Text {
-  parts = Part.all.filter(part => fits(timing(verdict.ribbons.of(part).answers)))
+  parts = Part.all.filter(part => fits(verdict.timing(part)))
   if parts.is_empty() { "" } else { "{titles(parts)} {verb}." }
 }
 
