@@ -224,7 +224,12 @@ test "changing the speed clears a verdict on the old example" {
 
 test "when all three lag, they're named as a list" {
   tab = open_tab("/")
-  holds = whole_sigh.map(((key, from, to)) => (key, from, if from == 1440 { 3300 } else { to }))
-  perform(tab, holds)
-  expect status(tab) == "Nearly breathing. 229 of 300 points. Breath, Pitch and Mouth lagged."
+
+  // Each is 320 ms behind the other two at a different moment.
+  breath: List<Hold> = [("f", 320, 720), ("d", 720, 1440), ("s", 1440, 2640)]
+  pitch: List<Hold> = [("k", 0, 720), ("j", 720, 1760), ("h", 1760, 2160)]
+  perform(tab, breath + pitch + [("down", 0, 1440), ("left", 1440, 2960)])
+
+  // Each misses 13 ticks, out of 129, 108 and 148.
+  expect status(tab) == "It's alive! 267 of 300 points. Breath, Pitch and Mouth lagged."
 }

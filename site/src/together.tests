@@ -55,3 +55,14 @@ test "two who move together beside a silent seat are on time, and nothing is sai
   expect status(tab)
     == "Still a little wooden. 158 of 300 points. The page can play Breath for you."
 }
+
+test "a cue that only one player has counts against the card's rhythm, and not against them" {
+  tab = open_tab("/")
+
+  // Pitch should stop before the others, but all three hold on until 3300.
+  perform(
+    tab,
+    whole_sigh.map(((key, from, to)) => (key, from, if from == 1440 { 3300 } else { to })),
+  )
+  expect status(tab) == "Nearly breathing. 229 of 300 points. Together, but off the card's rhythm."
+}

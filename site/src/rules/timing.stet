@@ -98,33 +98,25 @@ fn nearest(ticks: [Int], target: Int) -> Int? { ticks.min_by(tick => (tick - tar
 // A part's timing over a whole take. `uneven` is early in some places and late in others.
 pub type Timing = unanswered | on_time | led(ms: Int) | lagged(ms: Int) | uneven
 
-pub fn timing(given: [Answer]) -> Timing {
+// `late` has the milliseconds by which the player was late at each cue that counts.
+pub fn timing(late: [Int]) -> Timing {
   // Nobody is blamed for something that they never did, or for more than they ever did.
-  claim if result is :led(ms) { ms > 60 and given.any(answer => answer.late_ms <= -ms) }
-  claim if result is :lagged(ms) { ms > 60 and given.any(answer => answer.late_ms >= ms) }
+  claim if result is :led(blamed) { blamed > 60 and late.any(ms => ms <= -blamed) }
+  claim if result is :lagged(blamed) { blamed > 60 and late.any(ms => ms >= blamed) }
 
   // Someone who's always more than 60 ms early is said to have led, and likewise for late.
-  claim if not given.is_empty() and given.all(answer => answer.late_ms < -60) { result is :led(_) }
-  claim if not given.is_empty() and given.all(answer => answer.late_ms > 60) {
-    result is :lagged(_)
-  }
+  claim if not late.is_empty() and late.all(ms => ms < -60) { result is :led(_) }
+  claim if not late.is_empty() and late.all(ms => ms > 60) { result is :lagged(_) }
 
   // Someone who's always within 60 ms is on time, and someone who never is isn't.
-  claim (result == :unanswered) == given.is_empty()
-  claim if not given.is_empty() and given.all(answer => answer.late_ms.abs() <= 60) {
-    result == :on_time
-  }
+  claim (result == :unanswered) == late.is_empty()
+  claim if not late.is_empty() and late.all(ms => ms.abs() <= 60) { result == :on_time }
+  claim if late.all(ms => ms.abs() > 60) { result != :on_time }
 
-  claim if given.all(answer => answer.late_ms.abs() > 60) { result != :on_time }
-
-  if given.is_empty() { return :unanswered }
+  if late.is_empty() { return :unanswered }
   allowed_ms = grace * tick_ms
-  mean_ms = given.sum(answer => answer.late_ms) / given.size
+  mean_ms = late.sum() / late.size
   if mean_ms < -allowed_ms { return :led(-mean_ms) }
   if mean_ms > allowed_ms { return :lagged(mean_ms) }
-  if given.sum(answer => answer.late_ms.abs()) / given.size > allowed_ms {
-    :uneven
-  } else {
-    :on_time
-  }
+  if late.sum(ms => ms.abs()) / late.size > allowed_ms { :uneven } else { :on_time }
 }

@@ -17,15 +17,7 @@ test "of several presses, the nearest answers, unless they're all far off" {
   expect lateness([0], [0, 80]).is_empty()
 }
 
-fn timing_of(late: List<Int>) -> Timing {
-  timing(late.map(late_ms => Answer {
-    asked: Move { gesture: :press(1), tick: 0 },
-    tick: 0,
-    late_ms,
-  }))
-}
-
-expect timing_of([]) == :unanswered
-expect timing_of([60, 60]) == :on_time and timing_of([-60, -60]) == :on_time
-expect timing_of([40, 100]) == :lagged(70) and timing_of([-200, 20]) == :led(90)
-expect timing_of([-200, 200]) == :uneven
+expect timing([]) == :unanswered
+expect timing([60, 60]) == :on_time and timing([-60, -60]) == :on_time
+expect timing([40, 100]) == :lagged(70) and timing([-200, 20]) == :led(90)
+expect timing([-200, 200]) == :uneven

@@ -3,6 +3,7 @@ import ./accuracy { Percent, accuracy }
 import ./alignment { Alignment, align, as_counted }
 import ./moves { Cue, cues }
 import ./parts { Part, Player, Trio, has_page, trio }
+import ./slips { slips }
 import ./take { Take, run_up }
 import ./timing { Answer, Timing, answers, timing }
 
@@ -87,7 +88,31 @@ fn ribbon(attempt: Take, part: Part, alignment: Alignment) -> Ribbon {
 pub fn Verdict.points(self, part: Part) -> Percent { @ribbons.of(part).points }
 
 // What a part's row and the summary both say of it.
-pub fn Verdict.timing(self, part: Part) -> Timing { timing(@ribbons.of(part).answers) }
+pub fn Verdict.timing(self, part: Part) -> Timing {
+  // The page never leads or lags, and people who sing beside it are measured against the card.
+  claim if @attempt.cast.of(part) == :page {
+    result == :on_time
+  } else if has_page(@attempt.cast) {
+    result == @timing_by_card(part)
+  }
+
+  if @attempt.cast.of(part) == :page { return :on_time }
+  apart = @slips(part)
+  if has_page(@attempt.cast) or apart.is_empty() { @timing_by_card(part) } else { timing(apart) }
+}
+
+fn Verdict.slips(self, part: Part) -> List<Int> {
+  slips(trio(seat => @ribbons.of(seat).answers), part)
+}
+
+fn Verdict.timing_by_card(self, part: Part) -> Timing {
+  timing(@ribbons.of(part).answers.map(answer => answer.late_ms))
+}
+
+pub fn Verdict.is_together_off_rhythm(self) -> Bool {
+  Part.all.all(part => @timing(part) == :on_time)
+    and Part.all.any(part => @timing_by_card(part) != :on_time)
+}
 
 // People who make their shared moves at the same instant are on time, however far they are from
 // the card. That goes for anyone who answered a cue along with someone else.

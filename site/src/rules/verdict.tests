@@ -285,3 +285,11 @@ test "any take gets the plain rule's leaders and laggards" (
   verdict = Verdict(sing(example, with_slips(phrase, slips), cast))
   for part in Part.all { expect verdict.timing(part) == plain_timing(verdict, part) }
 }
+
+test "a slip is measured from the middle lateness, where a part with no cue counts as 0" {
+  question = Card.question.example(:natural)
+  held_on = question + List.filled(30, question[99])
+  verdict = Verdict(sing(question, imitate(held_on, Trio { ..on_time, mouth: 10 })))
+  expect Part.all.map(part => verdict.slips(part))
+    == [[0, 0, 0], [0, 0, -200, 0], [200, 200, 0, 200]]
+}

@@ -61,7 +61,11 @@ view Help(on.close) {
       </li>
       <li>
         <b>"See who led and who lagged. "</b>
-        "The arrows show how many milliseconds early or late you were. A dot is on time, and a cross is a cue that was missed."
+        "The words beside the ribbons compare three people with each other, so friends who move as one are all on time. If the page has a seat, or nobody shared any of your cues, they compare you with the card."
+      </li>
+      <li>
+        <b>"Check the rhythm. "</b>
+        "The marks under the ribbons always compare you with the card. An arrow shows how many milliseconds early or late you were, a dot is on time, and a cross is a cue that was missed."
       </li>
     </ol>
     <p>

@@ -32,6 +32,7 @@ pub fn summary(verdict: Verdict) -> Text {
 
   [
     "{verdict.total()} of {100 * people.size} points.",
+    if verdict.is_together_off_rhythm() { "Together, but off the card's rhythm." } else { "" },
     name_those(verdict, "led", overall => overall is :led(_)),
     name_those(verdict, "lagged", overall => overall is :lagged(_)),
     pace(verdict.alignment.stretch),
