@@ -66,3 +66,17 @@ test "a cue that only one player has counts against the card's rhythm, and not a
   )
   expect status(tab) == "Nearly breathing. 229 of 300 points. Together, but off the card's rhythm."
 }
+
+test "three who come in together didn't lead, just because two of them lift a key and press again" {
+  tab = open_tab("/")
+  tab.click("Laugh")
+
+  // Pitch and Mouth let go along with Breath at 520, though they should have held on.
+  breath: List<Hold> = [("f", 0, 520), ("f", 1060, 1480), ("d", 1780, 2280)]
+  pitch: List<Hold> = [("k", 0, 520), ("k", 540, 960), ("j", 1060, 1780), ("h", 1780, 2280)]
+  mouth: List<Hold> = [
+    ("right", 0, 520), ("right", 540, 960), ("down", 1060, 1780), ("left", 1780, 2280),
+  ]
+  perform(tab, breath + pitch + mouth)
+  expect tab.texts(css(".timing")) == List.filled(3, "On time")
+}
