@@ -228,22 +228,40 @@ test "the page meets every cue on the tick, whatever the people beside it do" (
   expect missed.is_empty() and given.all(answer => answer.late_ms == 0)
 }
 
+// All three move together. Each beat lasts from a tenth as long as it should to twice as long, and
+// then they lift every key for a gap that's too short to end the take.
+fn sing_as_one(example: Phrase, lengths: [u8], gaps: [u8]) -> Take {
+  var sung = List.filled(run_up, still), beat = 0, from = 0
+  for tick, pose in example {
+    if example.get(tick + 1) == pose { continue }
+    sung += List.filled((tick + 1 - from) * (10 + Int(lengths[beat]) % 191) / 100, pose)
+    sung += List.filled(gaps[beat] % 40, still)
+    (beat, from) = (beat + 1, tick + 1)
+  }
+
+  sing(example, sung)
+}
+
 test "three people who move as one are on time, in any rhythm" (
   card: Card,
   tempo: Tempo,
   lengths: [u8; 6],
 ) {
-  // Each beat of the card lasts from a tenth as long as it should to twice as long.
-  example = card.example(tempo)
-  var sung = List<Pose>(), beat = 0, from = 0
-  for tick, pose in example {
-    if example.get(tick + 1) == pose { continue }
-    sung += List.filled((tick + 1 - from) * (10 + Int(lengths[beat]) % 191) / 100, pose)
-    (beat, from) = (beat + 1, tick + 1)
-  }
-
-  verdict = Verdict(sing(example, List.filled(run_up, still) + sung))
+  verdict = Verdict(sing_as_one(card.example(tempo), lengths, [0; 6]))
   expect Part.all.all(part => verdict.timing(part) == :on_time)
+}
+
+test "three people who move as one and answer every cue are on time, whatever gaps they leave" (
+  lengths: [u8; 6],
+  gaps: [u8; 6],
+) {
+  set_time_limit(120s)
+  for card in Card.all {
+    verdict = Verdict(sing_as_one(card.example(:natural), lengths, gaps))
+    if Part.all.all(part => verdict.ribbons.of(part).missed.is_empty()) {
+      expect Part.all.all(part => verdict.timing(part) == :on_time)
+    }
+  }
 }
 
 // The README's rule for who led and who lagged, which goes through the card a tick at a time.
