@@ -97,8 +97,22 @@ pub fn Verdict.timing(self, part: Part) -> Timing {
   }
 
   if @attempt.cast.of(part) == :page { return :on_time }
+  if has_page(@attempt.cast) { return @timing_by_card(part) }
+  if @is_sung_as_one() { return :on_time }
   apart = @slips(part)
-  if has_page(@attempt.cast) or apart.is_empty() { @timing_by_card(part) } else { timing(apart) }
+  if apart.is_empty() { @timing_by_card(part) } else { timing(apart) }
+}
+
+// Whether every cue was answered, and each moment has an answer that all of its players moved with.
+// Such people can still have slips, since a key that's pressed twice may answer by either press.
+fn Verdict.is_sung_as_one(self) -> Bool {
+  if Part.all.any(part => not @ribbons.of(part).missed.is_empty()) { return false }
+  asked = Part.all.flat_map(part => cues(@attempt.example, @attempt.sung, part))
+  given = Part.all.flat_map(part => @ribbons.of(part).answers)
+  asked.map(cue => cue.asked.tick).all(moment => {
+    due = asked.filter(cue => cue.asked.tick == moment)
+    given.any(answer => answer.asked.tick == moment and due.all(cue => cue.made.has(answer.tick)))
+  })
 }
 
 fn Verdict.slips(self, part: Part) -> List<Int> {

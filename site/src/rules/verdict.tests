@@ -264,8 +264,26 @@ test "three people who move as one and answer every cue are on time, whatever ga
   }
 }
 
+// Whether everyone did at `tick` of the take what the card asks of them at `moment`.
+fn all_moved(attempt: Take, moment: Int, tick: Int) -> Bool {
+  Part.all.all(part => {
+    (from, to) =
+      (level_at(attempt.example, part, moment - 1), level_at(attempt.example, part, moment))
+    (before, after) = (level_at(attempt.sung, part, tick - 1), level_at(attempt.sung, part, tick))
+    from == to or (before != after and if to == 0 { before == from } else { after == to })
+  })
+}
+
+fn plain_as_one(verdict: Verdict) -> Bool {
+  given = Part.all.flat_map(part => verdict.ribbons.of(part).answers)
+  joined = given.filter(answer => all_moved(verdict.attempt, answer.asked.tick, answer.tick))
+  Part.all.all(part => verdict.ribbons.of(part).missed.is_empty())
+    and given.all(answer => joined.any(other => other.asked.tick == answer.asked.tick))
+}
+
 // The README's rule for who led and who lagged, which goes through the card a tick at a time.
 fn plain_timing(verdict: Verdict, part: Part) -> Timing {
+  if verdict.people().size == 3 and plain_as_one(verdict) { return :on_time }
   var from_others = List<Int>(), from_card = List<Int>()
   for tick in 0..=verdict.attempt.example.size {
     late = Part.all.map(
@@ -310,4 +328,12 @@ test "a slip is measured from the middle lateness, where a part with no cue coun
   verdict = Verdict(sing(question, imitate(held_on, Trio { ..on_time, mouth: 10 })))
   expect Part.all.map(part => verdict.slips(part))
     == [[0, 0, 0], [0, 0, -200, 0], [200, 200, 0, 200]]
+}
+
+test "a false start that all three share doesn't excuse one who then comes in late" {
+  var phrase = imitate(sigh)
+  for tick in 0..5 { phrase[tick] = sigh[0] }
+  for tick in 30..45 { phrase[tick].mouth = 0 }
+  verdict = Verdict(sing(sigh, phrase))
+  expect Part.all.map(part => verdict.timing(part)) == [:on_time, :on_time, :lagged(100)]
 }
