@@ -1,6 +1,7 @@
 // What fits on a phone's screen. These run in Chromium.
 import test_tabs { BoundingBox, BrowserTab, css, open_tab, wait }
-import ./helpers { Unplugged }
+import ./helpers { Hold, Unplugged, perform, shifted, sigh_breath, sigh_pitch, status, stretched }
+import ./rules/cards { Card }
 import ./state/speaker { Loudspeaker }
 
 with test_tabs, Loudspeaker = Unplugged {}
@@ -58,4 +59,41 @@ test "a phone on its side shows all that a sneeze needs, before, during and afte
   for key in ["s", "k", "down"] { tab.key_up(key) }
   wait(4s)
   expect out_of_view(tab, screen, needed_afterward) == []
+}
+
+test "every card and the wordiest verdicts fit a phone on its side, and the keys never move" {
+  set_time_limit(240s)
+  (width, height) = each((800, 390), (667, 375), (667, 331), (932, 430))
+  (tab, screen) = (open_phone(width, height), screen_of(width, height))
+  keys = tab.bounding_boxes(css(".keycap"))
+  others: List<(Text, Int)> = [
+    ("h1", 1), (".deck", 1), (".toolbar button", 3), (".cue-card h2", 1), (".cue-card label", 1),
+    (".cue-card [role=status]", 1), (".players", 3), ("figcaption", 1),
+  ]
+  for card in Card.all.reversed() {
+    tab.click(card.label)
+    expect out_of_view(tab, screen, needed_to_play + others) == []
+  }
+
+  perform(tab, stretched(sigh_breath + shifted(sigh_pitch, 400), 70))
+  expect status(tab).size > 130
+  expect out_of_view(tab, screen, needed_afterward + others + [(".buttons > :not(#sing)", 3)]) == []
+  expect tab.bounding_boxes(css(".keycap")) == keys
+
+  tab.click("Page plays Breath")
+  perform(tab, [("k", 2000, 2700), ("down", 2000, 2700)])
+  expect tab.texts(css(".pitch .timing")) == ["Lagged by 2000 ms, missed 3"]
+  expect out_of_view(tab, screen, needed_afterward + others) == []
+  expect tab.bounding_boxes(css(".keycap")) == keys
+}
+
+test "both dialogs can be scrolled to their last button on a phone that's on its side" {
+  set_time_limit(120s)
+  tab = open_phone(667, 375)
+  for (dialog, last_button) in [("How to play", "Got it"), ("Change keys", "Done")] {
+    tab.click(dialog)
+    tab.scroll_by(css("dialog"), 0.0, 1000.0)
+    expect is_within(tab.bounding_box(last_button), screen_of(667, 375))
+    tab.click(last_button)
+  }
 }
