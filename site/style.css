@@ -56,3 +56,12 @@ h1 em { color: var(--pitch) }
   .house { grid-template: none / minmax(0, 1fr); align-content: start; padding: 0.6rem 0.6rem 0; --gutter: 0.6rem }
   h1 { font-size: 1.3rem }
 }
+
+/* A phone on its side shows everything at once, since nobody has a finger free to scroll with. */
+@media (max-height: 30rem) and (orientation: landscape) {
+  .house { grid-template: auto 1fr auto / minmax(0, 1fr) minmax(0, 5fr); padding: 0.2rem 0.4rem; --gutter: 0.25rem }
+  .house > header { flex-wrap: nowrap; gap: 0.4rem }
+  .house > header > .deck { order: 0; flex-basis: 0; padding-block: 0.1rem }
+  h1 { font-size: 0.85rem; line-height: 1.05 }
+  h1 em { display: block }
+}

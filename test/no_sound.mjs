@@ -70,4 +70,19 @@ const passing = ["has no Web Audio", "refuses to make an audio context", "won't 
   },
 ]);
 
-await runTests(Object.fromEntries([...lasting, ...passing]));
+await runTests({
+  ...Object.fromEntries([...lasting, ...passing]),
+
+  async "on a phone that's on its side, the notice leaves the puppet's face in view"(open) {
+    const tab = await open(faults["has no Web Audio"]);
+    await tab.keyDown("f");
+    await until("the notice", () => tab.texts("[role=alert]"), alerts => alerts.includes(notice));
+    for (const [width, height] of [[800, 390], [667, 375]]) {
+      await tab.resize(width, height);
+      const [face, alert] = await tab.run(() => ["ellipse.felt", ".alert"]
+        .map(css => document.querySelector(css).getBoundingClientRect().toJSON()));
+      assert(face.bottom <= alert.top, "the notice covers the face");
+      assert(await tab.run(isAlertInView), "the notice is covered, or off the screen");
+    }
+  },
+});

@@ -63,7 +63,9 @@ test "on a phone that's on its side, a tap on a key doesn't scroll the ribbons a
 test "no tap or click scrolls the page, however far it is from the main button" {
   set_time_limit(120s)
   tab = open_tab("/")
-  tab.resize(667, 240)
+
+  // It takes the lower of these to push the main button off a screen that's on its side.
+  tab.resize(667, each(240, 170))
   for (edge, targets) in [
     (
       1000.0,

@@ -1,5 +1,5 @@
 // What fits on a phone's screen. These run in Chromium.
-import test_tabs { BoundingBox, BrowserTab, css, open_tab, wait }
+import test_tabs { BoundingBox, BrowserTab, css, open_blank_tab, wait }
 import ./helpers { Hold, Unplugged, perform, shifted, sigh_breath, sigh_pitch, status, stretched }
 import ./rules/cards { Card }
 import ./state/speaker { Loudspeaker }
@@ -11,8 +11,10 @@ fn screen_of(width: Int, height: Int) -> BoundingBox {
 }
 
 fn open_phone(width: Int, height: Int) -> BrowserTab {
-  tab = open_tab("/")
+  tab = open_blank_tab()
+  tab.add_touch_screen()
   tab.resize(width, height)
+  tab.visit("/")
   tab.set_frame_rate(4)
   tab
 }

@@ -79,6 +79,10 @@ class Tab {
     return this.run(css => [...document.querySelectorAll(css)].map(element => element.textContent), selector);
   }
 
+  resize(width, height) {
+    return this.send("Emulation.setDeviceMetricsOverride", { width, height, deviceScaleFactor: 1, mobile: true });
+  }
+
   async #keys(type, names) {
     for (const name of names) {
       const [key, code] = [namedKeys[name] ?? name, namedKeys[name] ?? `Key${name.toUpperCase()}`];

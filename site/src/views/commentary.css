@@ -7,3 +7,9 @@ span { color: var(--faded-ink); font-size: 0.9rem }
   strong { font-size: 1.1rem }
   span { font-size: 0.8rem }
 }
+
+@media (max-height: 30rem) and (orientation: landscape) {
+  p { grid-area: remark; min-height: 2rem; font-size: 0.75rem; line-height: 1.15 }
+  strong { display: inline; font-size: 0.95rem; line-height: 1 }
+  span { font-size: inherit }
+}

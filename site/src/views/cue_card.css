@@ -35,3 +35,22 @@ hgroup p { margin: 0.15rem 0 0; color: var(--faded-ink) }
   .buttons button { flex: 1; min-height: 2.3rem; padding-inline: 0.3rem; font-size: 0.85rem }
   .buttons kbd, .buttons :global(svg) { display: none }
 }
+
+/* The commentary lies between the buttons and the keys, so that a stray finger starts nothing. */
+@media (max-height: 30rem) and (orientation: landscape) {
+  .cue-card {
+    grid-template: "title title" auto "sheet buttons" 1fr "remark remark" auto / minmax(0, 1fr) 5.2rem;
+    gap: 0.1rem 0.5rem;
+    padding: 0.25rem 0.5rem 0.1rem;
+    border-radius: 12px;
+  }
+  header { grid-area: title; align-items: center }
+  header label { min-height: 0; font-size: 0.8rem }
+  h2 { font-size: 1.1rem }
+  hgroup { display: flex; align-items: baseline; gap: 0.6rem }
+  hgroup p { margin: 0; font-size: 0.75rem }
+  footer { display: contents }
+  .buttons { grid-area: buttons; flex-flow: column; justify-content: end; gap: 0.2rem }
+  .buttons button { flex: 1 1 0; min-height: 0; max-height: 2.7rem; padding: 0 0.2rem; font-size: 0.85rem }
+  .buttons kbd, .buttons :global(svg) { display: none }
+}

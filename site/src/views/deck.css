@@ -22,3 +22,9 @@ button.alive { box-shadow: inset 0 0 0 2px var(--pitch) }
 [aria-pressed="true"] .stars { color: color-mix(in oklab, var(--ink) 22%, transparent) }
 .earned { color: var(--part) }
 [aria-pressed="true"] .earned { color: var(--part-dark) }
+
+@media (max-height: 30rem) and (orientation: landscape) {
+  .deck { gap: 0.2rem }
+  button { flex: 1 0 auto; min-width: 0; min-height: 0; padding: 0.15rem 0.3rem; font-size: 0.8rem }
+  .stars { font-size: 0.65rem }
+}

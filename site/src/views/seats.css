@@ -55,3 +55,15 @@ h2 { margin: 0; color: var(--part); font-size: 1.4rem }
   .keycap { height: 3rem; border-radius: 8px }
   .keycap b { font-size: 1rem }
 }
+
+@media (max-height: 30rem) and (orientation: landscape) {
+  .seats { position: static; gap: var(--gutter); padding: 0 }
+  .seat { gap: 0.25rem; padding: 0.1rem 0.3rem 0.45rem; border-top-width: 2px; border-radius: 10px }
+  .who { display: flex; flex: 1 0 100%; align-items: center; justify-content: space-between }
+  h2 { font-size: 0.95rem }
+  .players { margin: 0; padding: 1px }
+  .players button { padding: 0.1rem 0.6rem; font-size: 0.75rem; line-height: 1.3 }
+  .keys { gap: 3px }
+  .keycap { flex: 1; height: 2.75rem; border-radius: 8px }
+  .keycap b { font-size: 1rem }
+}

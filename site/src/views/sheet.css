@@ -87,3 +87,19 @@ svg { position: absolute; inset: 0; width: 100%; height: 100%; overflow: visible
   .ink { stroke-width: 0.7rem }
   .mark small { display: none }
 }
+
+@media (max-height: 30rem) and (orientation: landscape) {
+  .sheet { --heading-width: 7rem; grid-area: sheet; grid-auto-rows: minmax(2.7rem, 1fr); gap: 0 }
+  .ribbon { grid-template: 1fr 1.05rem / var(--heading-width) minmax(0, 1fr) }
+  .heading { display: flex; flex-wrap: wrap; grid-row: span 2; align-content: start; align-items: baseline; gap: 0 0.25rem; padding: 0; line-height: 1.1 }
+  .heading p { font-size: 0.7rem }
+  .heading .timing { flex-basis: 100%; margin: 0 }
+  h3, .points b { font-size: 0.8rem }
+  .starred::after { font-size: 0.7rem }
+  .bar { padding-left: 0.3rem; font-size: 0.7rem }
+  .bar b { font-size: 0.72rem }
+  .ink { stroke-width: 0.6rem }
+  .mark { top: 0.2rem }
+  .mark small { display: block; top: 0.25rem; font-size: 0.6rem }
+  .count { top: calc(50% - 2rem); width: 3rem; margin-left: -1.5rem; font-size: 2rem; line-height: 3rem }
+}

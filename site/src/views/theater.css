@@ -67,3 +67,14 @@ figcaption {
   .valance { height: 18px }
   .curtain { bottom: 1.4rem }
 }
+
+@media (max-height: 30rem) and (orientation: landscape) {
+  .theater { min-height: 0; border-radius: 12px }
+
+  /* The stage is cropped at its sides, so that the puppet's face is big enough to read. */
+  svg { left: -20%; width: 140%; max-width: none; height: calc(100% - 2.6rem) }
+  .curtain { bottom: 2.6rem }
+  .valance { height: 14px }
+  .alert { inset: auto 0 0; z-index: 1; padding: 0.2rem; border-radius: 0; font-size: 0.65rem; line-height: 1.15 }
+  figcaption { min-height: 2.6rem; padding-inline: 0.2rem; align-content: center; font-size: 0.75rem; line-height: 1 }
+}
