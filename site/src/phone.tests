@@ -99,3 +99,14 @@ test "both dialogs can be scrolled to their last button on a phone that's on its
     tab.click(last_button)
   }
 }
+
+test "no label of the sneeze runs past the end of its bar" {
+  set_time_limit(120s)
+  (width, height) = each((390, 800), (800, 390), (667, 375))
+  tab = open_phone(width, height)
+  tab.click("Sneeze")
+  expect tab.count(css(".bar")) == 9
+  for label in tab.texts(css(".bar")) {
+    expect not tab.overflows_horizontally(css(".bar", text: label))
+  }
+}
