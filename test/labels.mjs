@@ -1,0 +1,65 @@
+#!/usr/bin/env node
+// Measures how much of each bar's text a real browser shows, which a page test can't.
+import assert from "node:assert/strict";
+import { runTests, until } from "./support/chromium.mjs";
+
+const screens = [[320, 640], [390, 800], [600, 900], [667, 375], [800, 390], [800, 900], [1024, 768], [1440, 900]];
+
+// This runs in the page. It lists what's wrong with the bars' labels.
+function faultyLabels() {
+  function measure(node) {
+    const range = new Range();
+    range.selectNode(node);
+    const box = range.getBoundingClientRect();
+    let { left, right, top, bottom } = box;
+    for (let outer = node.parentElement; !outer.matches(".house"); outer = outer.parentElement) {
+      const { overflowX, overflowY } = getComputedStyle(outer), edge = outer.getBoundingClientRect();
+      if (overflowX !== "visible") [left, right] = [Math.max(left, edge.left), Math.min(right, edge.right)];
+      if (overflowY !== "visible") [top, bottom] = [Math.max(top, edge.top), Math.min(bottom, edge.bottom)];
+    }
+
+    const isWhole = left === box.left && right === box.right && top === box.top && bottom === box.bottom;
+    return { box, isWhole, isHidden: right <= left || bottom <= top };
+  }
+
+  return [...document.querySelectorAll(".bar")].flatMap(bar => {
+    const texts = document.createTreeWalker(bar, NodeFilter.SHOW_TEXT);
+    const [key, word] = [measure(texts.nextNode()), measure(texts.nextNode())];
+    const spare = bar.getBoundingClientRect().right - key.box.right - word.box.width;
+    if (!key.isWhole || key.isHidden) return `${bar.textContent}: the key is cut off`;
+    if (word.isHidden) return spare > 4 ? `${bar.textContent}: the word is left out, though it fits` : [];
+    return word.isWhole && spare >= 0 ? [] : `${bar.textContent}: the word is cut off`;
+  });
+}
+
+async function checkOnEveryScreen(tab, card) {
+  for (const [width, height] of screens) {
+    await tab.resize(width, height);
+    const faults = await tab.run(faultyLabels);
+    assert(faults.length === 0, `${card} at ${width} by ${height}: ${faults.join(", ")}`);
+  }
+}
+
+async function choose(tab, card) {
+  await tab.click(card);
+  await until("the card to be chosen", () => tab.texts(".deck [aria-pressed=true]"), ([chosen]) => chosen.startsWith(card));
+}
+
+await runTests({
+  async "every bar shows its whole key, and its word just if all of that fits"(open) {
+    const tab = await open(() => {});
+    for (const card of (await tab.texts(".deck button")).map(text => text.replaceAll("★", ""))) {
+      await choose(tab, card);
+      await checkOnEveryScreen(tab, card);
+    }
+  },
+
+  async "so does every bar that the longest take has squeezed"(open) {
+    const tab = await open(() => {});
+    await choose(tab, "Sneeze");
+    await tab.click("Your turn");
+    await tab.keyDown("s");
+    await until("the marks", () => tab.texts(".missed"), marks => marks.length > 0);
+    await checkOnEveryScreen(tab, "Sneeze");
+  },
+});
