@@ -21,21 +21,32 @@ h3 { margin: 0; color: var(--part-dark); font: 700 1.1rem var(--font-heading) }
 }
 
 .bar {
+  --indent: 0.6rem;
   position: absolute;
   display: flex;
   align-items: center;
   height: 31%;
-  padding-left: 0.6rem;
   transform: translateY(-50%);
-  overflow: hidden;
   border: 1.5px solid var(--part-dark);
   border-radius: 7px;
   background: color-mix(in oklab, var(--part) 20%, transparent);
   font-size: 0.9rem;
-  line-height: 1;
-  white-space: nowrap;
 }
 .bar b { font-family: var(--font-keys); font-size: 1rem }
+
+/* A word that doesn't fit wraps to a second line, which isn't shown. On a bar that's tight even for
+   its key, the indent gives way, and then the key overhangs. */
+.label {
+  display: flex;
+  flex-wrap: wrap;
+  align-items: baseline;
+  width: 100%;
+  height: 1.5em;
+  padding-left: clamp(0em, 50% - 0.55em, var(--indent));
+  overflow-y: clip;
+  line-height: 1.5em;
+  white-space: pre;
+}
 
 .overlay { position: absolute; inset: 0 0 0 var(--heading-width); pointer-events: none }
 .pen { position: absolute; inset-block: -0.3rem 0.7rem; width: 3px; margin-left: -1.5px; border-radius: 2px; background: var(--ink) }
@@ -82,7 +93,7 @@ svg { position: absolute; inset: 0; width: 100%; height: 100%; overflow: visible
   .heading { display: flex; grid-row: auto; align-items: baseline; gap: 0.6rem }
   .heading .timing { margin-left: auto }
   h3, .points b { font-size: 1rem }
-  .bar { padding-left: 0.3rem; font-size: 0.75rem }
+  .bar { --indent: 0.3rem; font-size: 0.75rem }
   .bar b { font-size: 0.8rem }
   .ink { stroke-width: 0.7rem }
   .mark small { display: none }
@@ -96,7 +107,7 @@ svg { position: absolute; inset: 0; width: 100%; height: 100%; overflow: visible
   .heading .timing { flex-basis: 100%; margin: 0 }
   h3, .points b { font-size: 0.8rem }
   .starred::after { font-size: 0.7rem }
-  .bar { padding-left: 0.3rem; font-size: 0.7rem }
+  .bar { --indent: 0.3rem; font-size: 0.7rem }
   .bar b { font-size: 0.72rem }
   .ink { stroke-width: 0.6rem }
   .mark { top: 0.2rem }

@@ -87,9 +87,9 @@ view Bar(part: Part, note: Note) {
     style.right="{(100.0 - @timeline.example_x(F64(note.to))).round_to(2)}%"
     style.top="{lane_y(note.step)}%"
   >
-    <span>
+    <span class="label">
       <b>{controls.keymap.key_for(Control { part, step: note.step }).label}</b>
-      " {step_name(part, note.step)}"
+      <span>" {step_name(part, note.step)}"</span>
     </span>
   </span>
 }
