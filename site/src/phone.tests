@@ -89,11 +89,12 @@ test "every card and the wordiest verdicts fit a phone on its side, and the keys
   expect tab.bounding_boxes(css(".keycap")) == keys
 }
 
-test "both dialogs can be scrolled to their last button on a phone that's on its side" {
+test "on a phone that's on its side, both dialogs open at the top and scroll to their last button" {
   set_time_limit(120s)
   tab = open_phone(667, 375)
   for (dialog, last_button) in [("How to play", "Got it"), ("Change keys", "Done")] {
     tab.click(dialog)
+    expect is_within(tab.bounding_box(css("dialog h2")), screen_of(667, 375))
     tab.scroll_by(css("dialog"), 0.0, 1000.0)
     expect is_within(tab.bounding_box(last_button), screen_of(667, 375))
     tab.click(last_button)
