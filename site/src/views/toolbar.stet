@@ -1,4 +1,5 @@
 // The buttons for sound, keys and help.
+import browser
 import icons { Icon }
 import widgets/dialog
 import ../rules/verdict { star_points }
@@ -47,8 +48,15 @@ view Tool(label: Str, icon: icons.Drawing, ...button) {
 }
 
 view Help(on.close) {
+  // The focus starts on the button at the end, which would scroll a low screen down to it.
+  task start_at_the_top {
+    await next_draw()
+    heading = document.get_element_by_id("help") else panic("the heading is always drawn")
+    heading.scroll_into_view(block: :end)
+  }
+
   <dialog.Dialog aria-label="How to play" on.close={on.close()}>
-    <h2>"How to play"</h2>
+    <h2 id="help">"How to play"</h2>
     <ol>
       <li>
         <b>"Take a seat each. "</b>
