@@ -1,5 +1,5 @@
 // Ways to write phrases and takes for the tests.
-import ./parts { Cast, Part, Pose, Trio, trio }
+import ./parts { Cast, Part, Pose, Step, Trio, still, trio }
 import ./phrase { Phrase, level_at, pose_at }
 import ./take { Take, run_up }
 
@@ -25,4 +25,24 @@ pub fn imitate(example: Phrase, late: Trio<Int> = on_time, stretch: Int = 100) -
       part => level_at(example, part, ((tick - run_up - late.of(part)) * 100).floor_div(stretch))
     ),
   )
+}
+
+// A part's key, and the milliseconds at which it goes down and comes up.
+pub type Held = (Part, Step, Int, Int)
+
+// Where two of a part's keys are down at once, the one that's listed later sounds.
+pub fn phrase_of(keys: [Held]) -> Phrase {
+  var phrase = List.filled((keys.map(key => key.3).max() else 0) / 20, still)
+  for (part, step, from, to) in keys {
+    for tick in from / 20..to / 20 { phrase[tick].of(part) = step }
+  }
+
+  phrase
+}
+
+pub fn in_unison(from: Int, to: Int) -> List<Held> { Part.all.map(part => (part, 2, from, to)) }
+
+// Each pose is held for up to 0.6 seconds, so some join a moment and some open one.
+pub fn improvise(poses: [(Pose, u8)]) -> Phrase {
+  poses.flat_map(((pose, ticks)) => List.filled(ticks % 31, pose))
 }
