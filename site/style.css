@@ -46,9 +46,8 @@ h1, h2 { font-family: var(--font-heading) }
 h1 { margin: 0; font-size: 1.7rem; font-weight: 500 }
 h1 em { color: var(--pitch) }
 
-@media (max-width: 70rem) {
+@media (max-width: 72rem) {
   .house > header { justify-content: space-between }
-  .house > header > .deck { order: 1; flex-basis: 100%; justify-content: start; padding: 0.2rem; overflow-x: auto }
 }
 
 /* On a phone the keys stay under the thumbs, while the rest scrolls. */
@@ -61,7 +60,6 @@ h1 em { color: var(--pitch) }
 @media (max-height: 30rem) and (orientation: landscape) {
   .house { grid-template: auto 1fr auto / minmax(0, 1fr) minmax(0, 5fr); padding: 0.2rem 0.4rem; --gutter: 0.25rem }
   .house > header { flex-wrap: nowrap; gap: 0.4rem }
-  .house > header > .deck { order: 0; flex-basis: 0; padding-block: 0.1rem }
   h1 { font-size: 0.85rem; line-height: 1.05 }
   h1 em { display: block }
 }

@@ -50,8 +50,8 @@ pub fn stretched(holds: [Hold], percent: Int) -> List<Hold> {
 }
 
 // Starts a take, and plays it until its last key comes up.
-pub fn play(tab: BrowserTab, holds: [Hold]) {
-  tab.click(css("#sing"))
+pub fn play(tab: BrowserTab, holds: [Hold], button: Str = css("#sing")) {
+  tab.click(button)
   var now = -1800
   moves = holds.flat_map(((key, from, to)) => [(from, true, key), (to, false, key)]).sorted()
   for (time, is_down, key) in moves {
@@ -67,3 +67,54 @@ pub fn perform(tab: BrowserTab, holds: [Hold]) {
   while not tab.is_visible("Try again") { wait(500ms) }
   wait(1s)
 }
+
+// Records a card, and waits for its draft.
+pub fn record(tab: BrowserTab, holds: [Hold], button: Str = "Make a card") {
+  play(tab, holds, button: button)
+  while not tab.is_visible("Record again") { wait(500ms) }
+}
+
+pub fn in_unison(from: Int, to: Int) -> List<Hold> {
+  [("d", from, to), ("j", from, to), ("down", from, to)]
+}
+
+// Three people who are only roughly together, and the card that this makes.
+pub const rough_hmm: List<Hold> = [
+  ("f", 400, 1100), ("d", 1160, 1900), ("k", 460, 1220), ("h", 1220, 1840), ("down", 540, 1300),
+  ("left", 1300, 1980),
+]
+
+pub const hmm: List<Hold> = [
+  ("f", 0, 700), ("d", 700, 1440), ("k", 0, 700), ("h", 700, 1440), ("down", 0, 700),
+  ("left", 700, 1440),
+]
+
+table key_called(label: Str) -> Str {
+  "←"  => "left"
+  "↓"  => "down"
+  "→"  => "right"
+  else => label
+}
+
+// Reads the bars' times back from where they're drawn, while no take has stretched the sheet. The
+// first starts 600 ms into it.
+pub fn bars(tab: BrowserTab) -> List<Hold> {
+  var drawn = List<(Text, F64, F64)>()
+  for part in Part.all {
+    for i, label in tab.texts(css(".{part.name} .bar b")) {
+      style = tab.attribute(css(".{part.name} .bar:nth-of-type({i + 1})"), "style") else ""
+      (left, right) = (percent_in(style, "left"), 100.0 - percent_in(style, "right"))
+      drawn.push((key_called(label).lower_ascii(), left, right))
+    }
+  }
+
+  start = drawn.map(bar => bar.1).min() else return []
+  drawn.map(((key, left, right)) => (key, ms_at(left, start), ms_at(right, start)))
+}
+
+fn percent_in(style: Str, property: Str) -> F64 {
+  value = style.cut_text("{property}: ").1 else panic("the style has no {property}")
+  value.cut('%').0.to_float() else panic("that's not a percentage")
+}
+
+fn ms_at(x: F64, start: F64) -> Int { (30.0 * (x - start) / start).round().to_int_clamped() * 20 }

@@ -1,9 +1,11 @@
 // What's happening on the stage, from one frame to the next.
 import ../rules/cards { Card, Tempo }
+import ../rules/draft { Draft, tidy }
 import ../rules/hands { Holder }
 import ../rules/keymap { Control }
 import ../rules/parts { Cast, Part, Player, Pose, Trio, accompany, still }
 import ../rules/phrase { Phrase, pose_at, tick_ms }
+import ../rules/recording { Recording }
 import ../rules/take { Take, run_up }
 import ../rules/verdict { Verdict }
 import ../voice/body { Body }
@@ -11,7 +13,7 @@ import ./controls
 import ./shelf
 
 // While the stage is resting, the keys are free to play with.
-pub type Act = resting | demonstrating | singing(Take) | replaying(Phrase)
+pub type Act = resting | demonstrating | singing(Take) | recording(Recording) | replaying(Phrase)
 
 // A demonstration starts this many ticks early, so that eyes can get to the puppet.
 const drawn_breath = 20
@@ -28,6 +30,9 @@ pub var tempo = Tempo.natural
 pub var act = Act.resting
 pub var body = Body {}
 
+// A new card that hasn't been kept yet. It takes the chosen card's place on the stage.
+pub var draft: Draft? = none
+
 // The judgment of the latest take of this card.
 pub var verdict: Verdict? = none
 
@@ -41,7 +46,12 @@ var begun_at = 0.0
 // The tick that the act began on. It's kept apart from the time, so that it can't be rounded down.
 var first_tick = 0
 
-pub live example = @card.example(@tempo)
+pub live is_making = @draft is not none or @act is :recording(_)
+
+pub live example: Phrase = if @is_making { @draft?.phrase else [] } else { @card.example(@tempo) }
+
+// Whether a take or a recording is under way, or being counted in.
+pub live is_performing = @act is :singing(_) | :recording(_)
 
 // How far the act has got, in ticks.
 pub live position = ticks_at(@now)
@@ -51,11 +61,12 @@ pub live pose: Pose = match @act {
   :resting => accompany(@cast, controls.pose)
   :demonstrating => pose_at(@example, whole(@position))
   :singing(attempt) => attempt.next_pose(controls.pose)
+  :recording(recording) => recording.next_pose(controls.pose)
   :replaying(sung) => pose_at(sung, whole(@position))
 }
 
-// The number that's being counted, until the take begins.
-pub live count: Int? = if @act is :singing(_) and whole(@position) < run_up {
+// The number that's being counted, until the take or the recording begins.
+pub live count: Int? = if @is_performing and whole(@position) < run_up {
   (run_up - whole(@position)).ceil_div(run_up)
 } else {
   none
@@ -73,10 +84,22 @@ fn begin(next: Act, from_tick: Int) {
 
 pub fn demonstrate() { begin(:demonstrating, -drawn_breath) }
 
-pub fn sing() {
+fn count_in(next: Act) {
   @verdict = none
   @lining = 0.0
-  begin(:singing(Take(@example, @cast)), run_up - beats_in * run_up)
+  begin(next, run_up - beats_in * run_up)
+}
+
+// What the main button does.
+pub fn sing() {
+  if @is_making { record() } else { count_in(:singing(Take(@example, @cast))) }
+}
+
+pub fn record() { count_in(:recording(Recording(@draft else tidy([]), @cast))) }
+
+pub fn discard() {
+  @draft = none
+  stop()
 }
 
 // Plays the latest take back, without the silence before and after it.
@@ -96,6 +119,7 @@ pub fn interrupt() {
 
 pub fn choose_card(chosen: Card) {
   @card = chosen
+  @draft = none
   @verdict = none
   demonstrate()
 }
@@ -106,11 +130,11 @@ pub fn set_slow(is_slow: Bool) {
   stop()
 }
 
-// A take that's under way is dropped, since its cast can't change.
+// A take or a recording that's under way is dropped, since its cast can't change.
 pub fn seat(part: Part, player: Player) {
   if @cast.of(part) == player { return }
   @cast.of(part) = player
-  if @act is :singing(_) { stop() }
+  if @is_performing { stop() }
 }
 
 // A key counts from the event's own time, so a slow screen doesn't make anyone late.
@@ -128,12 +152,18 @@ fn record_until(time: F64) {
   tick = whole(ticks_at(time))
   people = controls.pose
   if edit @act is :singing(attempt) { attempt.record_until(tick, people) }
+  if edit @act is :recording(recording) { recording.record_until(tick, people) }
 }
 
 fn finish(judged: Verdict) {
   shelf.award(@card, judged)
   @verdict = judged
   stop()
+}
+
+fn show_draft(tidied: Draft) {
+  @draft = tidied
+  demonstrate()
 }
 
 fn advance() {
@@ -143,6 +173,7 @@ fn advance() {
     :demonstrating => if whole(@position) >= @example.size { stop() }
     :replaying(sung) => if whole(@position) >= sung.size { stop() }
     :singing(attempt) => if attempt.is_over() { finish(Verdict(attempt)) }
+    :recording(recording) => if recording.is_over() { show_draft(tidy(recording.sung)) }
   }
 }
 

@@ -51,6 +51,6 @@ hgroup p { margin: 0.15rem 0 0; color: var(--faded-ink) }
   hgroup p { margin: 0; font-size: 0.75rem }
   footer { display: contents }
   .buttons { grid-area: buttons; flex-flow: column; justify-content: end; gap: 0.2rem }
-  .buttons button { flex: 1 1 0; min-height: 0; max-height: 2.7rem; padding: 0 0.2rem; font-size: 0.85rem }
+  .buttons button { flex: 1 1 0; min-height: 0; max-height: 2.7rem; padding: 0 0.2rem; font-size: 0.85rem; line-height: 0.95; white-space: normal }
   .buttons kbd, .buttons :global(svg) { display: none }
 }

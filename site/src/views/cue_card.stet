@@ -9,8 +9,13 @@ pub view CueCard() {
   <section class="cue-card light" aria-label="The card">
     <header>
       <hgroup>
-        <h2>"{stage.card.title} " <q>{stage.card.sound}</q></h2>
-        <p>{stage.card.scene}</p>
+        if stage.is_making {
+          <h2>"A new card"</h2>
+          <p>"Sing something for your friends to copy."</p>
+        } else {
+          <h2>"{stage.card.title} " <q>{stage.card.sound}</q></h2>
+          <p>{stage.card.scene}</p>
+        }
       </hgroup>
       // A click moves the focus before any change is reported, which would undo switching this off.
       <label>
@@ -27,6 +32,10 @@ pub view CueCard() {
     <footer>
       <Commentary/>
       <div class="buttons">
+        // This comes first, so that a second tap on Cancel can't land on it.
+        if stage.draft is not none and not stage.is_performing {
+          <button on.click={stage.discard()}><Icon name={icons.trash}/>"Discard"</button>
+        }
         <button on.click={stage.demonstrate()}><Icon name={icons.ear}/>"Listen"</button>
         if stage.verdict is some(verdict) and verdict.attempt.sung.any(pose => pose != still) {
           <button on.click={stage.replay()}><Icon name={icons.play}/>"Hear yours"</button>
@@ -34,9 +43,15 @@ pub view CueCard() {
             <Icon name={icons.skip_forward}/>"Next card"
           </button>
         }
+        // A phone has no Escape key.
+        if stage.act is :recording(_) {
+          <button on.click={stage.stop()}><Icon name={icons.x}/>"Cancel"</button>
+        }
         <button id="sing" class="primary" autofocus on.click={stage.sing()}>
-          if stage.act is :singing(_) {
+          if stage.is_performing {
             "Start over"
+          } else if stage.draft is not none {
+            "Record again"
           } else if stage.verdict is none {
             "Your turn"
           } else {

@@ -1,3 +1,4 @@
+.rack { display: flex; flex: 1; align-items: center; gap: 0.5rem; min-width: 0 }
 .deck { display: flex; flex: 1; justify-content: end; gap: 0.35rem }
 
 button {
@@ -15,6 +16,7 @@ button {
 }
 button:hover { background: #ffffff28 }
 button[aria-pressed="true"] { rotate: -3deg; background: var(--paper); color: var(--ink) }
+.maker { place-content: center; width: 4.4rem; padding-block: 0.2rem; border: 1px dashed #fff8; background: none; line-height: 1.1; text-align: center }
 button.alive { box-shadow: inset 0 0 0 2px var(--pitch) }
 
 /* Chromium doesn't keep a mix of currentColor up to date, so each background has its own. */
@@ -23,8 +25,15 @@ button.alive { box-shadow: inset 0 0 0 2px var(--pitch) }
 .earned { color: var(--part) }
 [aria-pressed="true"] .earned { color: var(--part-dark) }
 
+@media (max-width: 72rem) {
+  .rack { order: 1; flex-basis: 100% }
+  .deck { justify-content: start; padding: 0.2rem; overflow-x: auto }
+}
+
 @media (max-height: 30rem) and (orientation: landscape) {
-  .deck { gap: 0.2rem }
+  .rack { order: 0; flex-basis: 0; gap: 0.2rem }
+  .deck { gap: 0.2rem; padding-block: 0.1rem }
   button { flex: 1 0 auto; min-width: 0; min-height: 0; padding: 0.15rem 0.3rem; font-size: 0.8rem }
+  .maker { flex: none; width: 2.9rem; padding: 0.1rem; line-height: 1 }
   .stars { font-size: 0.65rem }
 }

@@ -1,4 +1,5 @@
-// The row of cards to choose from, with the stars that each has earned.
+// The row of cards to choose from, with the stars that each has earned, and the button that
+// makes another.
 import ../rules/cards { Card }
 import ../rules/parts { Part }
 import ../rules/trophies { best }
@@ -7,9 +8,12 @@ import ../state/shelf
 import ../state/stage
 
 pub view Deck() {
-  <nav class="deck" aria-label="Cards">
-    for card in Card.all { <Thumbnail card={card}/> }
-  </nav>
+  <div class="rack">
+    <nav class="deck" aria-label="Cards">
+      for card in Card.all { <Thumbnail card={card}/> }
+    </nav>
+    <button class="plain maker" on.click={stage.record()}>"Make a card"</button>
+  </div>
 }
 
 view Thumbnail(card: Card) {
@@ -20,7 +24,7 @@ view Thumbnail(card: Card) {
     class="plain"
     class.alive={@trophy.came_alive}
     aria-label={card.label}
-    aria-pressed={card == stage.card}
+    aria-pressed={card == stage.card and not stage.is_making}
     data-tip="Best so far: {@bests}{if @trophy.came_alive { ". It came alive!" } else { "" }}"
     on.click={stage.choose_card(card)}
   >

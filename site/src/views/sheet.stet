@@ -11,19 +11,26 @@ import ../state/stage
 import ./timeline { Timeline, lane_y }
 import ./words
 
-live sung: Phrase = if stage.act is :singing(attempt) {
-  attempt.sung
+live sung: Phrase = match stage.act {
+  :singing(attempt) => attempt.sung
+  :recording(recording) => recording.sung
+  else => stage.verdict?.attempt.sung else []
+}
+
+// Nobody knows yet how long a recording will be, so its sheet keeps ahead of the pen.
+live length: Size = if stage.act is :recording(recording) {
+  max(recording.least_length(), recording.sung.size - run_up)
 } else {
-  stage.verdict?.attempt.sung else []
+  stage.example.size
 }
 
 live timeline =
-  Timeline(stage.example, @sung, stage.verdict?.alignment else as_counted, stage.lining)
+  Timeline(@length, @sung, stage.verdict?.alignment else as_counted, stage.lining)
 
 live pen_x: F64? = match stage.act {
   :resting => none
   :demonstrating => @timeline.example_x(stage.position)
-  :singing(_) => @timeline.example_x(stage.position - F64(run_up))
+  :singing(_) | :recording(_) => @timeline.example_x(stage.position - F64(run_up))
   :replaying(_) => @timeline.take_x(stage.whole(stage.position))
 }
 

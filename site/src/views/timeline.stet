@@ -25,8 +25,9 @@ pub type Timeline { first: Int, last: Int, alignment: Alignment, slide: Slide }
   claim @first < @last
 
 // `lining` runs from 0, where a take is drawn as it was sung, to 1, where it's drawn by
-// `alignment`. The sheet grows to hold all that was sung.
-pub fn Timeline.new(example: [Pose], sung: [Pose], alignment: Alignment, lining: F64) -> Timeline {
+// `alignment`. The sheet has room for `length` ticks after the count, and grows to hold all that
+// was sung.
+pub fn Timeline.new(length: Size, sung: [Pose], alignment: Alignment, lining: F64) -> Timeline {
   claim result.alignment == alignment
   claim if lining == 0.0 { result.slide == 0 }
   claim if lining == 1.0 { result.slide == slide_steps }
@@ -34,7 +35,7 @@ pub fn Timeline.new(example: [Pose], sung: [Pose], alignment: Alignment, lining:
   eased = lining * lining * (3.0 - 2.0 * lining)
   var timeline = Timeline {
     first: -run_up * places_per_tick,
-    last: example.size * places_per_tick + margin,
+    last: length * places_per_tick + margin,
     alignment,
     slide: (eased * F64(slide_steps)).to_int_clamped(0, slide_steps),
   }

@@ -2,12 +2,12 @@ import ../rules/alignment { Stretch }
 import ../rules/parts { Trio }
 
 const blowing: Pose = Trio { breath: 1, pitch: 0, mouth: 0 }
-const example = List.filled(56, blowing)
+const length = 56
 
 test "a take slides from where it was sung to where it's lined up" {
   late = Alignment { start: 40, stretch: 100 }
   (lining, x) = each((0.0, 40.0), (0.5, 35.0), (1.0, 30.0))
-  expect Timeline(example, [], late, lining).take_x(40) == x
+  expect Timeline(length, [], late, lining).take_x(40) == x
 }
 
 test "all that was sung is on the sheet, however it's lined up" (
@@ -17,7 +17,7 @@ test "all that was sung is on the sheet, however it's lined up" (
 ) {
   sung = List.filled(Int(size) + 1, blowing)
   alignment = Alignment { start, stretch: if is_fast { 50 } else { 200 } }
-  timeline = Timeline(example, sung, alignment, 1.0)
+  timeline = Timeline(length, sung, alignment, 1.0)
   expect 0.0 <= timeline.take_x(0) < timeline.take_x(sung.size) <= 100.0
 }
 
@@ -45,7 +45,7 @@ test "a ribbon's path runs left to right within the sheet, all through the slide
   stretch: Stretch,
   slid: u8,
 ) {
-  timeline = Timeline(example, sung, Alignment { start, stretch }, F64(slid) / 255.0)
+  timeline = Timeline(length, sung, Alignment { start, stretch }, F64(slid) / 255.0)
   xs = xs_of(timeline.path(sung, part))
   expect xs.size >= 2 * notes(sung, part).size
   for i, x in xs { expect (xs.get(i - 1) else 0.0) <= x <= 100.0 }
