@@ -1,4 +1,5 @@
-// The deck. Each card asks for a sound, and has the example that the puppet sings.
+// The nine cards that come with the page. Each asks for a sound, and has the example that the
+// puppet sings.
 import ./parts { Level, Pose, Trio }
 import ./phrase { Phrase, tick_ms }
 
@@ -21,8 +22,13 @@ pub table Tempo | percent: Int {
   slow          | 150
 }
 
+// The phrase is stretched as a whole, so that rounding doesn't add up from one note to the next.
+pub fn Tempo.apply(self, phrase: [Pose]) -> Phrase {
+  List.filled_by((phrase.size * @percent).ceil_div(100), tick => phrase[tick * 100 / @percent])
+}
+
 pub fn Card.example(self, tempo: Tempo) -> Phrase {
-  beats(self).flat_map(beat => List.filled(beat.ms * tempo.percent / 100 / tick_ms, beat.pose))
+  tempo.apply(beats(self).flat_map(beat => List.filled(beat.ms / tick_ms, beat.pose)))
 }
 
 data Beat { ms: Int, pose: Pose }

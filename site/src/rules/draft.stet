@@ -1,4 +1,5 @@
 // A recording that has been tidied, and what would stop it from being a card.
+import json { Json }
 import ./parts { Part, Pose, rest, still }
 import ./phrase { Phrase, level_at, pose_at }
 
@@ -17,6 +18,8 @@ pub type Draft { pub readonly phrase: Phrase }
       every held in tick..tick + 12 { pose_at(@phrase, held) == pose_at(@phrase, tick) }
     }
   }
+
+pub Draft is Json
 
 fn is_move(phrase: [Pose], tick: Int) -> Bool { pose_at(phrase, tick) != pose_at(phrase, tick - 1) }
 

@@ -1,4 +1,5 @@
 // The three parts of the voice, and who plays them.
+import json { Json }
 
 pub table Part | title: Str {
   breath       | "Breath"
@@ -27,6 +28,8 @@ pub table step_name(part: Part, step: Step) -> Str {
 
 // One value for each part.
 pub data Trio<T> { breath: T, pitch: T, mouth: T }
+
+pub Trio<T: Json> is Json
 
 pub fn trio<T>(make: fn(Part) -> T) -> Trio<T> {
   Trio { breath: make(:breath), pitch: make(:pitch), mouth: make(:mouth) }
