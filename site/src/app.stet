@@ -4,6 +4,7 @@ import widgets/tooltips
 import ./state/controls
 import ./state/speaker { Loudspeaker }
 import ./state/stage
+import ./views/card_dialogs { CardDialogs }
 import ./views/cue_card { CueCard }
 import ./views/deck { Deck }
 import ./views/seats { Seats }
@@ -63,6 +64,7 @@ view Page() {
       <CueCard/>
       <Seats/>
     </main>
+    <CardDialogs/>
     <tooltips.Tooltips/>
   </div>
 }

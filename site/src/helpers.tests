@@ -1,5 +1,5 @@
 // Ways for the page tests to play the page and read it back.
-import test_tabs { BrowserTab, css, wait }
+import test_tabs { BrowserTab, css, role, wait }
 import ./rules/parts { Part }
 import ./state/speaker { Loudspeaker }
 
@@ -118,3 +118,20 @@ fn percent_in(style: Str, property: Str) -> F64 {
 }
 
 fn ms_at(x: F64, start: F64) -> Int { (30.0 * (x - start) / start).round().to_int_clamped() * 20 }
+
+pub fn keep(tab: BrowserTab, name: Str) {
+  tab.click("Keep")
+  tab.type("Name your card", name)
+  tab.click("Keep it")
+}
+
+// The names of the cards that come after the nine.
+pub fn kept_cards(tab: BrowserTab) -> List<Text> {
+  tab.texts(css(".deck button:nth-child(n + 10)")).map(text => text.replace("★", "").trim())
+}
+
+pub fn chosen_card(tab: BrowserTab) -> Text { tab.name_of(css(".deck [aria-pressed=true]")) }
+
+pub fn bests(tab: BrowserTab, card: Str) -> Text {
+  (tab.attribute(role(:button, card), "data-tip") else "").replace("Best so far: ", "")
+}

@@ -15,8 +15,6 @@ pub table Card | label: Str | title: Str         | sound: Str      | scene: Str 
   sneeze       | "Sneeze"   | "A sneeze"         | "Ah… ah… choo!" | "The pepper has come off its lid."
 }
 
-pub fn Card.next(self) -> Card { Card.all[(Int(self) + 1) % Card.all.size] }
-
 pub table Tempo | percent: Int {
   natural       | 100
   slow          | 150

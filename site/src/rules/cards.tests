@@ -17,4 +17,3 @@ test "a slow example is half as long again" (card: Card) {
 }
 
 expect Card.sigh.example(:natural).size == 132
-expect Card.sigh.next() == :question and Card.sneeze.next() == :sigh

@@ -41,6 +41,9 @@ test "kept cards follow Sneeze, oldest first, even after one is deleted" {
   expect deck.map(card => card_after(card, deck)) == deck[1..] + [DeckCard.built_in(:sigh)]
 }
 
+expect card_after(:built_in(:sigh), deal(Map())) == :built_in(:question)
+expect card_after(:built_in(:sneeze), deal(Map())) == :built_in(:sigh)
+
 test "a card reads back as it was saved, unless it has been damaged" {
   card = make_card(second, "Hmm", Map())
   saved = json.encode(card)

@@ -1,5 +1,6 @@
 // What's happening on the stage, from one frame to the next.
-import ../rules/cards { Card, Tempo }
+import ../rules/cards { Tempo }
+import ../rules/deck { DeckCard, Refusal }
 import ../rules/draft { Draft, tidy }
 import ../rules/hands { Holder }
 import ../rules/keymap { Control }
@@ -25,13 +26,16 @@ const beats_in = 3
 const lining_seconds = 0.8
 
 pub var cast: Cast = Trio { breath: :person, pitch: :person, mouth: :person }
-pub var card = Card.sigh
+pub var card = DeckCard.built_in(:sigh)
 pub var tempo = Tempo.natural
 pub var act = Act.resting
 pub var body = Body {}
 
 // A new card that hasn't been kept yet. It takes the chosen card's place on the stage.
 pub var draft: Draft? = none
+
+// Why a card wasn't made. It's shown until the stage moves on.
+pub var refusal: Refusal? = none
 
 // The judgment of the latest take of this card.
 pub var verdict: Verdict? = none
@@ -78,6 +82,7 @@ pub fn whole(ticks: F64) -> Int { ticks.floor().to_int_clamped() }
 
 fn begin(next: Act, from_tick: Int) {
   @act = next
+  @refusal = none
   @begun_at = @now
   @first_tick = from_tick
 }
@@ -95,10 +100,17 @@ pub fn sing() {
   if @is_making { record() } else { count_in(:singing(Take(@example, @cast))) }
 }
 
-pub fn record() { count_in(:recording(Recording(@draft else tidy([]), @cast))) }
+fn record() { count_in(:recording(Recording(@draft else tidy([]), @cast))) }
+
+pub fn make_card() {
+  if shelf.has_room { record() } else { refuse(:full) }
+}
+
+pub fn refuse(reason: Refusal) { @refusal = reason }
 
 pub fn discard() {
   @draft = none
+  @refusal = none
   stop()
 }
 
@@ -117,7 +129,7 @@ pub fn interrupt() {
   stop()
 }
 
-pub fn choose_card(chosen: Card) {
+pub fn choose_card(chosen: DeckCard) {
   @card = chosen
   @draft = none
   @verdict = none
@@ -158,6 +170,7 @@ fn record_until(time: F64) {
 fn finish(judged: Verdict) {
   shelf.award(@card, judged)
   @verdict = judged
+  @refusal = none
   stop()
 }
 

@@ -3,6 +3,7 @@ import ../state/stage
 import ./words
 
 live remark: (Text, Text) = match (stage.act, stage.verdict) {
+  _ if stage.refusal is some(reason) => (words.refusal(reason), "")
   (:singing(_), _) if stage.count is not none =>
     ("Get ready…", "Come in when the line reaches your first key.")
   (:singing(_), _) => ("Sing!", "Hold each key for its bar, and let go at the end.")

@@ -1,7 +1,10 @@
 // The card that's being played: what it asks for, its ribbons, and the buttons that run a round.
 import icons { Icon }
+import ../rules/deck { card_after }
 import ../rules/parts { still }
+import ../state/shelf
 import ../state/stage
+import ./card_dialogs
 import ./commentary { Commentary }
 import ./sheet { Sheet }
 
@@ -12,9 +15,12 @@ pub view CueCard() {
         if stage.is_making {
           <h2>"A new card"</h2>
           <p>"Sing something for your friends to copy."</p>
+        } else if stage.card is :built_in(card) {
+          <h2>"{card.title} " <q>{card.sound}</q></h2>
+          <p>{card.scene}</p>
         } else {
-          <h2>"{stage.card.title} " <q>{stage.card.sound}</q></h2>
-          <p>{stage.card.scene}</p>
+          <h2>{stage.card.label()}</h2>
+          <p>"A card of your own."</p>
         }
       </hgroup>
       // A click moves the focus before any change is reported, which would undo switching this off.
@@ -39,13 +45,15 @@ pub view CueCard() {
         <button on.click={stage.demonstrate()}><Icon name={icons.ear}/>"Listen"</button>
         if stage.verdict is some(verdict) and verdict.attempt.sung.any(pose => pose != still) {
           <button on.click={stage.replay()}><Icon name={icons.play}/>"Hear yours"</button>
-          <button on.click={stage.choose_card(stage.card.next())}>
+          <button on.click={stage.choose_card(card_after(stage.card, shelf.cards))}>
             <Icon name={icons.skip_forward}/>"Next card"
           </button>
         }
         // A phone has no Escape key.
         if stage.act is :recording(_) {
           <button on.click={stage.stop()}><Icon name={icons.x}/>"Cancel"</button>
+        } else if stage.draft is not none {
+          <button on.click={card_dialogs.ask_for_name()}><Icon name={icons.check}/>"Keep"</button>
         }
         <button id="sing" class="primary" autofocus on.click={stage.sing()}>
           if stage.is_performing {

@@ -1,6 +1,6 @@
 // The row of cards to choose from, with the stars that each has earned, and the button that
 // makes another.
-import ../rules/cards { Card }
+import ../rules/deck { DeckCard }
 import ../rules/parts { Part }
 import ../rules/trophies { best }
 import ../rules/verdict { star_points }
@@ -10,25 +10,25 @@ import ../state/stage
 pub view Deck() {
   <div class="rack">
     <nav class="deck" aria-label="Cards">
-      for card in Card.all { <Thumbnail card={card}/> }
+      for i, card in shelf.cards key i { <Thumbnail card={card}/> }
     </nav>
-    <button class="plain maker" on.click={stage.record()}>"Make a card"</button>
+    <button class="plain maker" on.click={stage.make_card()}>"Make a card"</button>
   </div>
 }
 
-view Thumbnail(card: Card) {
+view Thumbnail(card: DeckCard) {
   live trophy = shelf.trophy(card)
   live bests = Part.all.map(part => "{part.title} {best(@trophy, part)}").join(", ")
 
   <button
     class="plain"
     class.alive={@trophy.came_alive}
-    aria-label={card.label}
+    aria-label={card.label()}
     aria-pressed={card == stage.card and not stage.is_making}
     data-tip="Best so far: {@bests}{if @trophy.came_alive { ". It came alive!" } else { "" }}"
     on.click={stage.choose_card(card)}
   >
-    {card.label}
+    {card.label()}
     <span class="stars">
       for part in Part.all {
         <span class={part.name} class.earned={best(@trophy, part) >= star_points}>"★"</span>

@@ -1,4 +1,5 @@
-// What the page says about a take.
+// What the page says about a take, or a card that it won't make.
+import ../rules/deck { Refusal }
 import ../rules/parts { Part }
 import ../rules/phrase { notes }
 import ../rules/timing { Timing }
@@ -75,4 +76,15 @@ fn pace(stretch: Int) -> Text {
   if stretch > 105 { return "You took {stretch - 100}% longer, which is fine." }
   if stretch < 95 { return "You took {100 - stretch}% less time, which is fine." }
   ""
+}
+
+pub fn refusal(reason: Refusal) -> Text {
+  match reason {
+    :flawed(:too_short) => "That's too short for a card."
+    :flawed(:silent(part)) => "{part.title} has nothing to sing."
+    :flawed(:alone(part)) => "{part.title} never moves with anyone."
+    :bad_name => "Give it a name of 1 to 12 characters."
+    :name_taken => "There's already a card called that."
+    :full => "The deck is full. Delete a card first."
+  }
 }
