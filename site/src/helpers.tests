@@ -135,3 +135,13 @@ pub fn chosen_card(tab: BrowserTab) -> Text { tab.name_of(css(".deck [aria-press
 pub fn bests(tab: BrowserTab, card: Str) -> Text {
   (tab.attribute(role(:button, card), "data-tip") else "").replace("Best so far: ", "")
 }
+
+// Saves a card as an earlier visit would have. It lasts a second, and Pitch has its star.
+pub fn store_card(tab: BrowserTab, number: Int, name: Str) {
+  phrase = List.filled(50, `{"breath":2,"pitch":2,"mouth":2}`).join(",")
+  saved = `{"name":"NAME","draft":{"phrase":[PHRASE]},"number":NUMBER,"trophy":{"pitch":90}}`
+    .replace("PHRASE", phrase)
+    .replace("NUMBER", "{number}")
+    .replace("NAME", name)
+  tab.store_file("cards/{number}", saved.bytes)
+}

@@ -36,3 +36,5 @@ pub fn keep(draft: Draft, name: Str) -> DeckCard fails Refusal {
   @kept.set(id, card)
   :kept(id, card.name, card.draft)
 }
+
+pub fn delete(id: Str) { @kept.remove(id) }

@@ -136,6 +136,11 @@ pub fn choose_card(chosen: DeckCard) {
   demonstrate()
 }
 
+pub fn delete_card(id: Str) {
+  shelf.delete(id)
+  choose_card(:built_in(:sigh))
+}
+
 pub fn set_slow(is_slow: Bool) {
   @tempo = if is_slow { :slow } else { :natural }
   @verdict = none
@@ -199,6 +204,16 @@ task animate {
     @body.follow(@pose, seconds)
     if @verdict is not none { @lining = min(@lining + seconds / lining_seconds, 1.0) }
   }
+}
+
+// Another tab may delete the chosen card. That's no reason to lose a recording or a draft.
+task leave_deleted_card {
+  restart on shelf.cards
+
+  if shelf.cards.has(@card) { return }
+  @card = :built_in(:sigh)
+  @verdict = none
+  if not @is_making { stop() }
 }
 
 // A key that's let go in another window is never reported, and a hidden tab gets no frames. Either

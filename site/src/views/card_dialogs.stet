@@ -1,30 +1,45 @@
-// The dialog that names a new card.
+// The dialogs that name a new card, and ask before one is deleted.
 import widgets/dialog
 import ../rules/deck { Refusal }
 import ../state/shelf
 import ../state/stage
 import ./words
 
-var is_open = false
+var is_naming = false
 
 // Nobody is asked to think of a name for a draft that can't be kept.
 pub fn ask_for_name() {
   if stage.draft?.flaw() is some(flaw) { return stage.refuse(:flawed(flaw)) }
   stage.interrupt()
-  @is_open = true
+  @is_naming = true
+}
+
+pub action ask_to_delete(id: Text, name: Text) {
+  skip if running
+
+  stage.interrupt()
+  is_sure = await dialog.confirm(
+    "Delete “{name}”?",
+    detail: "Its stars go with it.",
+    accept: "Delete",
+    is_destructive: true,
+  )
+  if is_sure { stage.delete_card(id) }
+  close()
 }
 
 // Space needs the focus back on the main button.
 action close() {
   restart if running
 
-  @is_open = false
+  @is_naming = false
   await next_draw()
   Window.focus("sing")
 }
 
 pub view CardDialogs() {
-  if @is_open { <Naming/> }
+  if @is_naming { <Naming/> }
+  <dialog.ConfirmDialog/>
 }
 
 view Naming() {

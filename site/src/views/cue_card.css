@@ -12,6 +12,8 @@ header, footer { display: flex; align-items: center; justify-content: space-betw
 header { align-items: start }
 footer { flex-wrap: wrap }
 header label { flex: none }
+hgroup { flex: 1; min-width: 0 }
+.delete { flex: none; min-height: 1.5rem; padding: 0 0.4rem; color: var(--faded-ink) }
 
 h2 { margin: 0; font-size: 2rem; line-height: 1.1 }
 q { margin-left: 0.6rem; color: var(--faded-ink); font-size: 0.7em; font-style: italic; font-weight: 400; white-space: nowrap }

@@ -23,6 +23,11 @@ pub view CueCard() {
           <p>"A card of your own."</p>
         }
       </hgroup>
+      if stage.card is :kept(id, name, _) and not stage.is_making {
+        <button class="ghost delete" on.click={card_dialogs.ask_to_delete(id, name)}>
+          <Icon name={icons.trash}/><span>"Delete card"</span>
+        </button>
+      }
       // A click moves the focus before any change is reported, which would undo switching this off.
       <label>
         <input
