@@ -1,6 +1,9 @@
 // What fits on a phone's screen. These run in Chromium.
-import test_tabs { BoundingBox, BrowserTab, css, open_blank_tab, wait }
-import ./helpers { Hold, Unplugged, perform, shifted, sigh_breath, sigh_pitch, status, stretched }
+import test_tabs { BoundingBox, BrowserTab, css, open_blank_tab, role, wait }
+import ./helpers {
+  Hold, Unplugged, bars, chosen_card, in_unison, kept_cards, perform, shifted, sigh_breath,
+  sigh_pitch, status, store_card, stretched,
+}
 import ./rules/cards { Card }
 import ./state/speaker { Loudspeaker }
 
@@ -110,4 +113,73 @@ test "no label of the sneeze runs past the end of its bar" {
   for label in tab.texts(css(".bar")) {
     expect not tab.overflows_horizontally(css(".bar", text: label))
   }
+}
+
+// These are about as wide as 12 letters can be.
+const long_names: List<Text> = List.filled_by(12, i => "MOW WOW MM{i.zero_pad(2)}")
+
+test "each of 21 cards can be reached and chosen, and the chosen one is brought into view" {
+  set_time_limit(240s)
+  (width, height) = each((1280, 800), (390, 800), (667, 375))
+  (tab, screen) = (open_phone(width, height), screen_of(width, height))
+  for number, name in long_names { store_card(tab, number, name) }
+  tab.reload()
+  tab.tap("Make a card")
+  expect status(tab) == "The deck is full. Delete a card first."
+
+  others: List<(Text, Int)> = [
+    ("h1", 1), (".deck", 1), (".maker", 1), (".toolbar button", 3), (".cue-card h2", 1),
+    (".cue-card label", 1), (".delete", 1),
+  ]
+  for name in Card.all.map(card => Text(card.label)) + long_names {
+    // A tap doesn't scroll the row by itself.
+    if not is_in_row(tab, name) { tab.scroll_by(css(".deck"), 150.0, 0.0) }
+    expect is_in_row(tab, name)
+    tab.tap(name)
+    expect chosen_card(tab) == name
+  }
+
+  expect out_of_view(tab, screen, needed_to_play + others) == []
+  expect not tab.overflows_horizontally(css("html"))
+
+  perform(tab, in_unison(0, 1000))
+  tab.tap("Next card")
+  expect chosen_card(tab) == "Sigh" and is_in_row(tab, "Sigh")
+}
+
+// The chosen card is tilted, so its corners may be just outside the row.
+fn is_in_row(tab: BrowserTab, name: Str) -> Bool {
+  (card, row) = (tab.bounding_box(role(:button, name)), tab.bounding_box(css(".deck")))
+  row.x - 2.0 <= card.x and card.x + card.width <= row.x + row.width + 2.0
+}
+
+test "a card can be made, kept and deleted by touch, on a phone either way up" {
+  set_time_limit(240s)
+  (width, height) = each((390, 800), (667, 375), (667, 331))
+  (tab, screen) = (open_phone(width, height), screen_of(width, height))
+  keys = tab.bounding_boxes(css(".keycap"))
+  tab.tap("Make a card")
+  wait(2s)
+  for i, key in ["Breath: full", "Pitch: mid", "Mouth: ah"] {
+    tab.finger_down(key, 10.0, 10.0, finger: i + 1)
+  }
+
+  wait(1200ms)
+  expect out_of_view(tab, screen, needed_to_play + [(".buttons > :not(#sing)", 2)]) == []
+  for finger in 1..=3 { tab.finger_up(finger: finger) }
+  wait(2s)
+  expect bars(tab) == in_unison(0, 1200) and tab.bounding_boxes(css(".keycap")) == keys
+  expect out_of_view(tab, screen, needed_to_play + [(".buttons > :not(#sing)", 3)]) == []
+  expect not tab.overflows_horizontally(css("#sing"))
+
+  tab.tap("Keep")
+  expect out_of_view(tab, screen, [("dialog input", 1), ("dialog button", 2)]) == []
+  tab.type("Name your card", long_names[0])
+  tab.tap("Keep it")
+  expect chosen_card(tab) == long_names[0] and is_in_row(tab, long_names[0])
+  expect tab.bounding_boxes(css(".keycap")) == keys
+
+  tab.tap("Delete card")
+  tab.tap("Delete")
+  expect kept_cards(tab) == [] and chosen_card(tab) == "Sigh" and is_in_row(tab, "Sigh")
 }

@@ -13,9 +13,10 @@ header { align-items: start }
 footer { flex-wrap: wrap }
 header label { flex: none }
 hgroup { flex: 1; min-width: 0 }
-.delete { flex: none; min-height: 1.5rem; padding: 0 0.4rem; color: var(--faded-ink) }
+.delete { flex: none; min-height: 0; margin-block: -0.4rem; padding: 0.4rem; color: var(--faded-ink); line-height: 1.25rem }
 
 h2 { margin: 0; font-size: 2rem; line-height: 1.1 }
+.name { overflow-x: clip; text-overflow: ellipsis; white-space: pre }
 q { margin-left: 0.6rem; color: var(--faded-ink); font-size: 0.7em; font-style: italic; font-weight: 400; white-space: nowrap }
 hgroup p { margin: 0.15rem 0 0; color: var(--faded-ink) }
 
@@ -28,7 +29,7 @@ hgroup p { margin: 0.15rem 0 0; color: var(--faded-ink) }
 @media (max-width: 48rem) {
   .cue-card { gap: 0.4rem; padding: 0.8rem }
   h2 { font-size: 1.4rem }
-  hgroup p { display: none }
+  hgroup p, .delete span { display: none }
 
   /* The buttons go above the ribbons, where the keys can't cover them. */
   .cue-card { grid-template-rows: none }
@@ -47,7 +48,9 @@ hgroup p { margin: 0.15rem 0 0; color: var(--faded-ink) }
     border-radius: 12px;
   }
   header { grid-area: title; align-items: center }
-  header label { min-height: 0; font-size: 0.8rem }
+  header label, .delete { min-height: 0; font-size: 0.8rem }
+  .delete { margin: -0.2rem 0 0; padding-block: 0.1rem; line-height: 1.2rem }
+  .delete span { display: inline }
   h2 { font-size: 1.1rem }
   hgroup { display: flex; align-items: baseline; gap: 0.6rem }
   hgroup p { margin: 0; font-size: 0.75rem }

@@ -19,12 +19,12 @@ pub view CueCard() {
           <h2>"{card.title} " <q>{card.sound}</q></h2>
           <p>{card.scene}</p>
         } else {
-          <h2>{stage.card.label()}</h2>
+          <h2 class="name">{stage.card.label()}</h2>
           <p>"A card of your own."</p>
         }
       </hgroup>
       if stage.card is :kept(id, name, _) and not stage.is_making {
-        <button class="ghost delete" on.click={card_dialogs.ask_to_delete(id, name)}>
+        <button class="ghost delete" aria-label="Delete card" on.click={card_dialogs.ask_to_delete(id, name)}>
           <Icon name={icons.trash}/><span>"Delete card"</span>
         </button>
       }

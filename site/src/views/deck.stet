@@ -1,5 +1,6 @@
 // The row of cards to choose from, with the stars that each has earned, and the button that
 // makes another.
+import browser
 import ../rules/deck { DeckCard }
 import ../rules/parts { Part }
 import ../rules/trophies { best }
@@ -8,6 +9,18 @@ import ../state/shelf
 import ../state/stage
 
 pub view Deck() {
+  // Keep and Next card may choose a card that's off the end of the row. Only the row is to move, so
+  // the page is put back where it was.
+  task show_chosen_card {
+    restart on stage.card
+
+    await next_draw()
+    chosen = document.query_selector(".deck [aria-pressed=true]") else return
+    (left, top) = (window.scroll_x, window.scroll_y)
+    chosen.scroll_into_view(block: :nearest, inline: :nearest)
+    window.scroll_to(left, top)
+  }
+
   <div class="rack">
     <nav class="deck" aria-label="Cards">
       for i, card in shelf.cards key i { <Thumbnail card={card}/> }
