@@ -1,6 +1,7 @@
 #!/usr/bin/env node
 // Measures how much of each bar's text a real browser shows, which a page test can't.
 import assert from "node:assert/strict";
+import { setTimeout as sleep } from "node:timers/promises";
 import { runTests, until } from "./support/chromium.mjs";
 
 const screens = [[320, 640], [390, 800], [600, 900], [667, 375], [800, 390], [800, 900], [1024, 768], [1440, 900]];
@@ -26,7 +27,12 @@ function faultyLabels() {
     const texts = document.createTreeWalker(bar, NodeFilter.SHOW_TEXT);
     const [key, word] = [measure(texts.nextNode()), measure(texts.nextNode())];
     const spare = bar.getBoundingClientRect().right - key.box.right - word.box.width;
-    if (!key.isWhole || key.isHidden) return `${bar.textContent}: the key is cut off`;
+    if (key.isHidden) {
+      if (!word.isHidden) return `${bar.textContent}: the word is shown without its key`;
+      return bar.clientWidth - key.box.width > 2 ? `${bar.textContent}: the key is left out, though it fits` : [];
+    }
+
+    if (!key.isWhole || key.box.right > bar.getBoundingClientRect().right) return `${bar.textContent}: the key is cut off`;
     if (word.isHidden) return spare > 4 ? `${bar.textContent}: the word is left out, though it fits` : [];
     return word.isWhole && spare >= 0 ? [] : `${bar.textContent}: the word is cut off`;
   });
@@ -46,7 +52,7 @@ async function choose(tab, card) {
 }
 
 await runTests({
-  async "every bar shows its whole key, and its word just if all of that fits"(open) {
+  async "every bar shows its key, and then its word, just if all of that fits"(open) {
     const tab = await open(() => {});
     for (const card of (await tab.texts(".deck button")).map(text => text.replaceAll("★", ""))) {
       await choose(tab, card);
@@ -61,5 +67,21 @@ await runTests({
     await tab.keyDown("s");
     await until("the marks", () => tab.texts(".missed"), marks => marks.length > 0);
     await checkOnEveryScreen(tab, "Sneeze");
+  },
+
+  async "so does every bar of a long draft that's full of short notes"(open) {
+    const tab = await open(() => {});
+    await tab.click("Make a card");
+    await until("the count of 1", () => tab.texts(".count"), ([count]) => count !== "3" && count !== "2");
+    const chords = [["s", "h", "left"], ["d", "j", "down"], ["f", "k", "right"]];
+    for (let i = 0; i < 24; i++) {
+      await tab.keyDown(...chords[i % 3]);
+      await tab.keyUp(...chords[(i + 2) % 3]);
+      await sleep(250);
+    }
+
+    await tab.keyUp(...chords[2]);
+    await until("the draft", () => tab.texts(".bar"), bars => bars.length > 0);
+    await checkOnEveryScreen(tab, "The draft");
   },
 });

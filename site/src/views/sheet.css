@@ -35,7 +35,7 @@ h3 { margin: 0; color: var(--part-dark); font: 700 1.1rem var(--font-heading) }
 .bar b { font-family: var(--font-keys); font-size: 1rem }
 
 /* A word that doesn't fit wraps to a second line, which isn't shown. On a bar that's tight even for
-   its key, the indent gives way, and then the key overhangs. */
+   its key, the indent gives way, and then the key wraps too, since an empty item comes before it. */
 .label {
   display: flex;
   flex-wrap: wrap;
@@ -43,10 +43,11 @@ h3 { margin: 0; color: var(--part-dark); font: 700 1.1rem var(--font-heading) }
   width: 100%;
   height: 1.5em;
   padding-left: clamp(0em, 50% - 0.55em, var(--indent));
-  overflow-y: clip;
+  overflow: clip;
   line-height: 1.5em;
   white-space: pre;
 }
+.label::before { content: ""; align-self: start; height: 1.5em }
 
 .overlay { position: absolute; inset: 0 0 0 var(--heading-width); pointer-events: none }
 .pen { position: absolute; inset-block: -0.3rem 0.7rem; width: 3px; margin-left: -1.5px; border-radius: 2px; background: var(--ink) }
