@@ -1,7 +1,7 @@
 // What fits on a phone's screen. These run in Chromium.
 import test_tabs { BoundingBox, BrowserTab, css, open_blank_tab, role, wait }
 import ./helpers {
-  Hold, Unplugged, bars, chosen_card, in_unison, kept_cards, perform, shifted, sigh_breath,
+  Hold, Unplugged, bars, chosen_card, in_unison, keep, kept_cards, perform, record, shifted, sigh_breath,
   sigh_pitch, status, store_card, stretched,
 }
 import ./rules/cards { Card }
@@ -182,4 +182,46 @@ test "a card can be made, kept and deleted by touch, on a phone either way up" {
   tab.tap("Delete card")
   tab.tap("Delete")
   expect kept_cards(tab) == [] and chosen_card(tab) == "Sigh" and is_in_row(tab, "Sigh")
+}
+
+// A part changes key every 240 ms, for 6 seconds.
+fn busy_part(keys: [Str]) -> List<Hold> {
+  List.filled_by(25, i => (keys[i % 3], i * 240, i * 240 + 240))
+}
+
+fn shown_figures(tab: BrowserTab) -> List<BoundingBox> {
+  if not tab.is_visible(css(".mark small")) { return [] }
+  tab.bounding_boxes(css(".mark small")).filter(figure => figure.width > 0.0)
+}
+
+// A key that doesn't fit is on a line below its label, where none of it shows.
+fn cut_off_keys(tab: BrowserTab) -> Int {
+  (labels, keys) = (tab.bounding_boxes(css(".label")), tab.bounding_boxes(css(".label b")))
+  List
+    .filled_by(labels.size, i => (labels[i], keys[i]))
+    .count(((label, key)) => key.overlaps(label) and key.x + key.width > label.x + label.width)
+}
+
+test "the busiest card there can be has no label cut off, and no figures that overlap" {
+  set_time_limit(240s)
+  tab = open_phone(1280, 800)
+  for number, name in long_names[..11] { store_card(tab, number, name) }
+  others = busy_part(["s", "d", "f"]) + busy_part(["h", "j", "k"])
+  mouth = busy_part(["left", "down", "right"])
+  record(tab, others + mouth)
+  keep(tab, long_names[11])
+  expect bars(tab) == others + mouth
+
+  perform(tab, others + shifted(mouth, 100))
+  expect tab.texts(css(".timing")) == ["On time", "On time", "Lagged by 100 ms"]
+
+  // An upright phone has never had figures.
+  for (width, height, fewest) in [(1280, 800, 7), (390, 800, 0), (667, 375, 4)] {
+    tab.resize(width, height)
+    figures = shown_figures(tab)
+    expect figures.size >= fewest and tab.count(css(".mouth .mark.late")) == 26
+    expect figures.all(figure => figures.count(other => other.overlaps(figure)) == 1)
+    expect cut_off_keys(tab) == 0
+    expect out_of_view(tab, screen_of(width, height), needed_afterward) == []
+  }
 }

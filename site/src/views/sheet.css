@@ -61,13 +61,13 @@ h3 { margin: 0; color: var(--part-dark); font: 700 1.1rem var(--font-heading) }
 svg { position: absolute; inset: 0; width: 100%; height: 100%; overflow: visible }
 .ink { fill: none; stroke: var(--part); stroke-width: 1.05rem; stroke-linejoin: round; vector-effect: non-scaling-stroke }
 
-.marks { position: relative; color: var(--part-dark) }
-.mark { position: absolute; top: 0.4rem; height: 2px; background: currentColor; animation: appear 300ms }
+.marks { position: relative; container-type: inline-size; color: var(--part-dark) }
+.mark { position: absolute; top: 0.4rem; height: 2px; background: currentColor; font-size: 0.68rem; font-weight: 600; animation: appear 300ms }
 .mark::before { content: ""; position: absolute; top: -3px; width: 8px; height: 8px; background: currentColor }
 .mark.met::before { left: -4px; border-radius: 50% }
 .mark.early::before { left: -1px; clip-path: polygon(100% 0, 0 50%, 100% 100%) }
 .mark.late::before { right: -1px; clip-path: polygon(0 0, 100% 50%, 0 100%) }
-.mark small { position: absolute; top: 0.3rem; left: 50%; translate: -50%; color: inherit; font-size: 0.68rem; font-weight: 600; line-height: 1; white-space: nowrap }
+.mark small { position: absolute; top: 0.3rem; left: 50%; translate: -50%; color: inherit; line-height: 1; white-space: nowrap }
 .missed { position: absolute; translate: -50%; font-weight: 700; line-height: 0.95rem; animation: appear 300ms }
 
 @keyframes appear { from { opacity: 0 } }
@@ -111,7 +111,7 @@ svg { position: absolute; inset: 0; width: 100%; height: 100%; overflow: visible
   .bar { --indent: 0.3rem; font-size: 0.7rem }
   .bar b { font-size: 0.72rem }
   .ink { stroke-width: 0.6rem }
-  .mark { top: 0.2rem }
-  .mark small { display: block; top: 0.25rem; font-size: 0.6rem }
+  .mark { top: 0.2rem; font-size: 0.6rem }
+  .mark small { display: block; top: 0.25rem }
   .count { top: calc(50% - 2rem); width: 3rem; margin-left: -1.5rem; font-size: 2rem; line-height: 3rem }
 }

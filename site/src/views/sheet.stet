@@ -8,6 +8,7 @@ import ../rules/timing { Answer }
 import ../rules/verdict { Verdict, star_points }
 import ../state/controls
 import ../state/stage
+import ./figures { Writing, least_widths }
 import ./timeline { Timeline, lane_y }
 import ./words
 
@@ -64,12 +65,7 @@ view Ribbon(part: Part) {
     </div>
     <div class="marks">
       if stage.verdict is some(verdict) and stage.lining == 1.0 {
-        for answer in verdict.ribbons.of(part).answers key answer.asked.tick {
-          <Mark answer={answer}/>
-        }
-        for tick in verdict.ribbons.of(part).missed {
-          <span class="missed" style.left="{@timeline.example_x(F64(tick))}%">"×"</span>
-        }
+        <Marks given={verdict.ribbons.of(part).answers} missed={verdict.ribbons.of(part).missed}/>
       }
     </div>
   </div>
@@ -101,17 +97,49 @@ view Bar(part: Part, note: Note) {
   </span>
 }
 
-// A line from a cue to the move that answered it, or a dot if the move was on time.
-view Mark(answer: Answer) {
-  live due_x = @timeline.example_x(F64(answer.asked.tick))
-  live made_x = if answer.is_on_time() { @due_x } else { @timeline.take_x(answer.tick) }
-  live side: Literal = if answer.late_ms < 0 { "early" } else { "late" }
+view Marks(given: [Answer], missed: [Int]) {
+  live off_time = given.filter(answer => not answer.is_on_time())
+  live widths = least_widths(
+    @off_time.map(answer => writing((due_x(answer) + made_x(answer)) / 2.0, figure(answer).size)),
+    missed.map(tick => writing(@timeline.example_x(F64(tick)), cross_characters)),
+  )
 
+  for answer in given key answer.asked.tick {
+    <Mark answer={answer} least_width={@off_time.find(answer).map(i => @widths[i])}/>
+  }
+  for tick in missed {
+    <span class="missed" style.left="{@timeline.example_x(F64(tick))}%">"×"</span>
+  }
+}
+
+// A cross is in larger type, so it's as wide as this many of a figure's characters.
+const cross_characters = 3
+
+fn writing(x: F64, characters: Size) -> Writing {
+  Writing { middle: (x * 100.0).round().to_int_clamped(), characters }
+}
+
+fn due_x(answer: Answer) -> F64 { @timeline.example_x(F64(answer.asked.tick)) }
+
+fn made_x(answer: Answer) -> F64 {
+  if answer.is_on_time() { due_x(answer) } else { @timeline.take_x(answer.tick) }
+}
+
+fn side(answer: Answer) -> Literal { if answer.late_ms < 0 { "early" } else { "late" } }
+
+fn figure(answer: Answer) -> Text { "{answer.late_ms.abs()} {side(answer)}" }
+
+// A line from a cue to the move that answered it, or a dot if the move was on time. A line has a
+// figure, if its ribbon is at least `least_width` digits wide.
+view Mark(answer: Answer, least_width: Int?) {
   <span
-    class="mark {if answer.is_on_time() { "met" } else { @side }}"
-    style.left="{min(@due_x, @made_x)}%"
-    style.width="{(@made_x - @due_x).abs().round_to(2)}%"
+    class="mark {if answer.is_on_time() { "met" } else { side(answer) }}"
+    style.left="{min(due_x(answer), made_x(answer))}%"
+    style.width="{(made_x(answer) - due_x(answer)).abs().round_to(2)}%"
   >
-    if not answer.is_on_time() { <small>"{answer.late_ms.abs()} {@side}"</small> }
+    if least_width is some(digits) {
+      // On a narrower ribbon, this has no size at all.
+      <small style.font-size="clamp(0em, (100cqw - {digits}ch) * 1000, 1em)">{figure(answer)}</small>
+    }
   </span>
 }
