@@ -29,6 +29,7 @@ hgroup p { margin: 0.15rem 0 0; color: var(--faded-ink) }
 @media (max-width: 48rem) {
   .cue-card { gap: 0.4rem; padding: 0.8rem }
   h2 { font-size: 1.4rem }
+  .name { font-size: 1.15rem; line-height: 1.55rem }
   hgroup p, .delete span { display: none }
 
   /* The buttons go above the ribbons, where the keys can't cover them. */
@@ -51,7 +52,7 @@ hgroup p { margin: 0.15rem 0 0; color: var(--faded-ink) }
   header label, .delete { min-height: 0; font-size: 0.8rem }
   .delete { margin: -0.2rem 0 0; padding-block: 0.1rem; line-height: 1.2rem }
   .delete span { display: inline }
-  h2 { font-size: 1.1rem }
+  h2, .name { font-size: 1.1rem; line-height: 1.1 }
   hgroup { display: flex; align-items: baseline; gap: 0.6rem }
   hgroup p { margin: 0; font-size: 0.75rem }
   footer { display: contents }
