@@ -135,3 +135,9 @@ test "Space records again, and a draft goes with Discard or when a card is chose
   expect tab.texts(css(".cue-card h2")) == ["A long wow Wo-o-ow!"] and tab.is_visible("Your turn")
   expect tab.attribute("Wow", "aria-pressed") == "true"
 }
+
+test "How to play tells how to make a card" {
+  tab = open_tab("/")
+  tab.click("How to play")
+  expect tab.texts(css("dialog h3 + ol b")) == ["Make a card", "Record again", "Keep"]
+}

@@ -79,6 +79,21 @@ view Help(on.close) {
     <p>
       "A part earns a star at {star_points} points. Earn all three in one take, and the puppet comes alive."
     </p>
+    <h3>"Cards of your own"</h3>
+    <ol>
+      <li>
+        <b>"Make a card "</b>
+        "records up to 6 seconds after the count. Let go of every key to finish. Moves that are nearly together are tidied into one, and the puppet sings you the draft."
+      </li>
+      <li>
+        <b>"Record again "</b>
+        "replaces the people's parts, while the page sings its seats from the draft. So one person can build a card a seat at a time."
+      </li>
+      <li>
+        <b>"Keep "</b>
+        "names it and adds it to the deck. It has to last a second, and each part needs a note, and a move that it makes with someone else. This browser holds twelve, and Delete card makes room for more."
+      </li>
+    </ol>
     <footer><button class="primary" on.click={on.close()}>"Got it"</button></footer>
   </dialog.Dialog>
 }
