@@ -83,7 +83,7 @@ view Help(on.close) {
     <ol>
       <li>
         <b>"Make a card "</b>
-        "records up to 6 seconds after the count. Let go of every key to finish. Moves that are nearly together are tidied into one, and the puppet sings you the draft."
+        "counts in, and records up to 6 seconds of singing. Let go of every key to finish. Moves that are nearly together are tidied into one, and the puppet sings you the draft."
       </li>
       <li>
         <b>"Record again "</b>
