@@ -1,8 +1,8 @@
 // What fits on a phone's screen. These run in Chromium.
 import test_tabs { BoundingBox, BrowserTab, css, open_blank_tab, role, wait }
 import ./helpers {
-  Hold, Unplugged, bars, chosen_card, in_unison, keep, kept_cards, perform, record, shifted, sigh_breath,
-  sigh_pitch, status, store_card, stretched,
+  Hold, Unplugged, bars, chosen_card, in_unison, keep, kept_cards, perform, record, shifted,
+  sigh_breath, sigh_pitch, status, store_card, stretched,
 }
 import ./rules/cards { Card }
 import ./state/speaker { Loudspeaker }

@@ -25,11 +25,26 @@ fn is_move(phrase: [Pose], tick: Int) -> Bool { pose_at(phrase, tick) != pose_at
 
 // Keys that are still down at the end of `sung` count as let go there.
 pub fn tidy(sung: [Pose]) -> Draft {
-  // Tidying makes nothing up.
+  // Tidying makes nothing up, and makes the singing no longer.
   claim every pose in result.phrase { pose == still or sung.has(pose) }
+  claim result.phrase.is_empty()
+    or (any tick, pose in sung { pose != still and result.phrase.size <= sung.size - tick })
 
   var tidied = List<Pose>(), opening = -moment_ticks, held = still
   for tick in 0..sung.size {
+    invariant tidied.size == tick and opening < tick
+    invariant held == pose_at(sung, opening + 11) and held == pose_at(tidied, tick - 1)
+    invariant every done in max(0, opening)..tick { tidied[done] == held }
+    invariant every done in 0..tick {
+      if is_move(tidied, done) and done != opening {
+        done + 12 <= opening and (every later in done..done + 12 { tidied[later] == tidied[done] })
+      }
+    }
+
+    invariant every done, pose in tidied {
+      pose == still or (any start in 0..done + 1 { sung[start] != still })
+    }
+
     if tick >= opening + moment_ticks and is_move(sung, tick) {
       (opening, held) = (tick, pose_at(sung, tick + moment_ticks - 1))
     }

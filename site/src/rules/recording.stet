@@ -1,5 +1,5 @@
 // The singing for a new card, as it's being recorded. Like a take, it starts with a run-up.
-import ./draft { Draft }
+import ./draft { Draft, tidy }
 import ./parts { Cast, Part, Pose, accompany, rest, still, trio }
 import ./phrase { Phrase, level_at }
 import ./take { run_up }
@@ -72,4 +72,10 @@ pub fn Recording.is_over(self) -> Bool {
 
   @sung.size >= run_up + @least_length()
     and @sung[@sung.size - closing_silence..].all(pose => pose == still)
+}
+
+pub fn Recording.draft(self) -> Draft {
+  claim result.phrase.size * 20 <= 6000
+
+  tidy(@sung)
 }

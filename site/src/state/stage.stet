@@ -191,7 +191,7 @@ fn advance() {
     :demonstrating => if whole(@position) >= @example.size { stop() }
     :replaying(sung) => if whole(@position) >= sung.size { stop() }
     :singing(attempt) => if attempt.is_over() { finish(Verdict(attempt)) }
-    :recording(recording) => if recording.is_over() { show_draft(tidy(recording.sung)) }
+    :recording(recording) => if recording.is_over() { show_draft(recording.draft()) }
   }
 }
 

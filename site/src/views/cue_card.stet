@@ -24,7 +24,11 @@ pub view CueCard() {
         }
       </hgroup>
       if stage.card is :kept(id, name, _) and not stage.is_making {
-        <button class="ghost delete" aria-label="Delete card" on.click={card_dialogs.ask_to_delete(id, name)}>
+        <button
+          class="ghost delete"
+          aria-label="Delete card"
+          on.click={card_dialogs.ask_to_delete(id, name)}
+        >
           <Icon name={icons.trash}/><span>"Delete card"</span>
         </button>
       }

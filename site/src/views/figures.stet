@@ -29,8 +29,20 @@ pub fn least_widths(figures: [Writing], crosses: [Writing]) -> List<Int> {
   var widths = figures.map(figure => crosses.map(cross => width_for(figure, cross)).max() else 0)
   var waiting = List.filled_by(figures.size, i => i)
   while waiting.min_by(i => widths[i]) is some(placed) {
+    invariant every i, first in figures {
+      every j, second in figures {
+        i == j
+          or (waiting.has(i) and waiting.has(j))
+          or max(widths[i], widths[j]) >= width_for(first, second)
+      }
+    }
+
+    spec before = widths
     waiting.retain(i => i != placed)
-    for i in waiting {
+    for done, i in waiting {
+      invariant widths.size == before.size and (every j, width in widths { width >= before[j] })
+      invariant every j in waiting[..done] { widths[j] >= width_for(figures[j], figures[placed]) }
+
       widths[i] = max(widths[i], width_for(figures[i], figures[placed]))
     }
   }

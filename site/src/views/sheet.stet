@@ -25,8 +25,7 @@ live length: Size = if stage.act is :recording(recording) {
   stage.example.size
 }
 
-live timeline =
-  Timeline(@length, @sung, stage.verdict?.alignment else as_counted, stage.lining)
+live timeline = Timeline(@length, @sung, stage.verdict?.alignment else as_counted, stage.lining)
 
 live pen_x: F64? = match stage.act {
   :resting => none
@@ -125,7 +124,9 @@ fn made_x(answer: Answer) -> F64 {
   if answer.is_on_time() { due_x(answer) } else { @timeline.take_x(answer.tick) }
 }
 
-fn side(answer: Answer) -> Literal { if answer.late_ms < 0 { "early" } else { "late" } }
+fn side(answer: Answer) -> Literal {
+  if answer.late_ms < 0 { "early" } else { "late" }
+}
 
 fn figure(answer: Answer) -> Text { "{answer.late_ms.abs()} {side(answer)}" }
 
@@ -139,7 +140,9 @@ view Mark(answer: Answer, least_width: Int?) {
   >
     if least_width is some(digits) {
       // On a narrower ribbon, this has no size at all.
-      <small style.font-size="clamp(0em, (100cqw - {digits}ch) * 1000, 1em)">{figure(answer)}</small>
+      <small style.font-size="clamp(0em, (100cqw - {digits}ch) * 1000, 1em)">
+        {figure(answer)}
+      </small>
     }
   </span>
 }
