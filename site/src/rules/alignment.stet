@@ -39,10 +39,21 @@ pub proof fn is_drawn_where_it_is_judged(alignment: Alignment, tick: Int) {
 
 // Finds the one alignment that suits the three parts best.
 pub fn align(example: [Pose], sung: [Pose]) -> Alignment {
+  // If every cue was met on the count, nothing is moved.
+  spec is_on_the_count = every part: Part {
+    every cue in cues(example, sung, part) { cue.made.has(run_up + cue.asked.tick) }
+  }
+
+  claim if is_on_the_count { result == as_counted }
+
   voters = Part.all.map(part => cues(example, sung, part))
   var best = as_counted, least = misfit(as_counted, voters)
   for stretch in 50..=100 * slowest by 2 {
+    invariant if is_on_the_count { best == as_counted and least == 0 }
+
     for start in 0..sung.size {
+      invariant if is_on_the_count { best == as_counted and least == 0 }
+
       candidate = Alignment { start, stretch }
       cost = misfit(candidate, voters)
       if cost < least { (best, least) = (candidate, cost) }
@@ -55,6 +66,12 @@ pub fn align(example: [Pose], sung: [Pose]) -> Alignment {
 // Each part has one vote, however many cues it has, so two players who agree outvote a busy third.
 // A change of pace has a small cost too, or it would be used to hide part of one player's lag.
 fn misfit(alignment: Alignment, voters: [List<Cue>]) -> Int {
+  claim result >= 0
+  claim if alignment == as_counted
+      and voters.all(part => part.all(cue => cue.made.has(run_up + cue.asked.tick))) {
+    result == 0
+  }
+
   votes = voters.sum(part => part.sum(cue => cue_misfit(alignment, cue)) / max(1, part.size))
   votes + (alignment.stretch - 100).abs() * 1000
 }
@@ -65,8 +82,16 @@ pub const reach = 25
 // The cost grows almost in step with the distance, which makes the fit follow the middle player
 // rather than the average. The small square settles it halfway when just two are playing.
 fn cue_misfit(alignment: Alignment, cue: Cue) -> Int {
+  claim result >= 0
+  claim if cue.made.has(alignment.take_tick(cue.asked.tick)) { result == 0 }
+
   due = alignment.take_tick(cue.asked.tick)
   var distance = reach
-  for tick in cue.made { distance = min(distance, (tick - due).abs()) }
+  for done, tick in cue.made {
+    invariant if cue.made[..done].has(due) { distance == 0 }
+
+    distance = min(distance, (tick - due).abs())
+  }
+
   distance * 10_000 + distance * distance * 50
 }

@@ -12,6 +12,7 @@ pub data Cue { asked: Move, written: List<Int>, made: List<Int> } where written.
 
 fn moves(phrase: [Pose], part: Part) -> List<Move> {
   claim every move in result { move.tick == phrase.size or is_heard(phrase, part, move) }
+  claim every move: Move { result.has(move) == is_made(phrase, part, move) }
 
   notes(phrase, part).flat_map(note => [
     Move { gesture: :press(note.step), tick: note.from },
@@ -20,7 +21,12 @@ fn moves(phrase: [Pose], part: Part) -> List<Move> {
 }
 
 spec fn is_heard(phrase: [Pose], part: Part, move: Move) -> Bool {
-  if not (0 <= move.tick < phrase.size) { return false }
+  move.tick < phrase.size and is_made(phrase, part, move)
+}
+
+// Unlike `is_heard`, this counts the release of a key that's down when the phrase ends.
+spec fn is_made(phrase: [Pose], part: Part, move: Move) -> Bool {
+  if not (0 <= move.tick <= phrase.size) { return false }
   (before, after) = (level_at(phrase, part, move.tick - 1), level_at(phrase, part, move.tick))
   match move.gesture {
     :press(step) => before != step and after == step
@@ -34,6 +40,14 @@ pub fn cues(example: [Pose], sung: [Pose], part: Part) -> List<Cue> {
   claim every cue in result {
     every tick in cue.made {
       is_heard(sung, part, Move { gesture: cue.asked.gesture, tick })
+    }
+  }
+
+  // The cues are moves of the example, and no move of the take that could answer one is overlooked.
+  claim every cue in result { is_made(example, part, cue.asked) }
+  claim every cue in result {
+    every tick in 0..sung.size {
+      if is_heard(sung, part, Move { gesture: cue.asked.gesture, tick }) { cue.made.has(tick) }
     }
   }
 

@@ -1,0 +1,58 @@
+// The proof that a card can be sung, whatever was recorded for it.
+import ./accuracy { accuracy }
+import ./alignment { align, as_counted }
+import ./cards { Tempo }
+import ./deck { Kept }
+import ./draft { Draft }
+import ./moves { cues }
+import ./parts { Part, Pose, rest }
+import ./phrase { level_at, pose_at }
+import ./take { Take, run_up }
+import ./verdict { Verdict }
+
+// Three people who copy a kept card exactly from the count get 300 points, with Slowly or without.
+pub proof fn an_exact_copy_gets_300(card: Kept, tempo: Tempo, attempt: Take) {
+  spec (example, sung) = (attempt.example, attempt.sung)
+
+  require example == tempo.apply(card.draft.phrase)
+  require every part: Part { attempt.cast.of(part) == :person }
+  require attempt.is_over()
+  require every tick, pose in sung { pose == pose_at(example, tick - run_up) }
+
+  claim Verdict(attempt).total() == 300
+
+  prove sung.size > run_up + example.size
+  prove every part: Part {
+    every cue in cues(example, sung, part) { cue.made.has(run_up + cue.asked.tick) }
+  }
+
+  prove align(example, sung) == as_counted
+  prove every part: Part { accuracy(example, sung, part, as_counted) == 100 } by {
+    keeps_its_notes(card.draft, tempo, part)
+    prove every tick in Int.min_value() + 3..Int.max_value() - 2 {
+      level_at(example, part, tick) == level_at(example, part, tick - 3)
+        or level_at(example, part, tick) == level_at(example, part, tick + 3)
+    } by {
+      is_steady(card.draft, tempo, tick)
+    }
+  }
+}
+
+proof fn keeps_its_notes(draft: Draft, tempo: Tempo, part: Part) {
+  require draft.has_note(part)
+  claim tempo.apply(draft.phrase).any(pose => pose.of(part) != rest)
+
+  prove every tick, pose in draft.phrase {
+    tempo.apply(draft.phrase)[(tick * tempo.percent + 99) / 100] == pose
+  }
+}
+
+// No pose is so short that it falls between the two ends of the 60 ms that are free.
+proof fn is_steady(draft: Draft, tempo: Tempo, tick: Int) {
+  spec example = tempo.apply(draft.phrase)
+
+  require Int.min_value() + 3 <= tick < Int.max_value() - 2
+
+  claim pose_at(example, tick) == pose_at(example, tick - 3)
+    or pose_at(example, tick) == pose_at(example, tick + 3)
+}
