@@ -52,8 +52,6 @@ pub fn align(example: [Pose], sung: [Pose]) -> Alignment {
     invariant if is_on_the_count { best == as_counted and least == 0 }
 
     for start in 0..sung.size {
-      invariant if is_on_the_count { best == as_counted and least == 0 }
-
       candidate = Alignment { start, stretch }
       cost = misfit(candidate, voters)
       if cost < least { (best, least) = (candidate, cost) }
