@@ -1,5 +1,5 @@
 // Keeping a draft, and playing the card that it becomes.
-import test_tabs { BrowserTab, css, open_tab, wait }
+import test_tabs { BrowserTab, css, open_tab, role, wait }
 import ./helpers {
   Hold, Unplugged, bars, bests, chosen_card, heard, hmm, in_unison, keep, kept_cards, lit_keys,
   perform, play, record, rough_hmm, status, store_card, whole_sigh,
@@ -213,4 +213,13 @@ test "a card that another tab deletes takes its take with it, but not a recordin
   if button == "Make a card" { second.click("Discard") }
   expect chosen_card(second) == "Sigh" and bests(second, "Sigh") == no_points
   expect kept_cards(first) == [] and kept_cards(second) == []
+}
+
+test "a card that the browser won't save can still be played, and the page says so" {
+  tab = open_tab("/")
+  record(tab, hmm)
+  tab.set_storage_full(true)
+  keep(tab, "Hmm")
+  perform(tab, hmm)
+  expect bests(tab, "Hmm") == all_points and tab.count(role(:alert)) == 1
 }
