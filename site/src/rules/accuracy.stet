@@ -7,7 +7,7 @@ import ./timing { grace }
 pub type Percent = Int where 0 <= it <= 100
 
 // A rest where one is allowed is neither a hit nor a miss, so that doing nothing earns nothing.
-type Mark = hit | miss | quiet
+pub type Mark = hit | miss | quiet
 
 // This is the share of hits among the hits and misses, over the whole of both phrases.
 pub fn accuracy(example: [Pose], sung: [Pose], part: Part, alignment: Alignment) -> Percent {
@@ -80,7 +80,7 @@ spec fn is_asked_near(example: [Pose], part: Part, tick: Int, level: Level) -> B
 
 // No note is shorter than this window, so its two ends show all that's asked for within it. Around
 // a change, either key will do, and so will a gap between them.
-fn mark(example: [Pose], part: Part, tick: Int, held: Int) -> Mark {
+pub fn mark(example: [Pose], part: Part, tick: Int, held: Int) -> Mark {
   before = level_at(example, part, tick - grace)
   after = level_at(example, part, tick + grace)
   if held != rest {

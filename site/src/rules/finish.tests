@@ -1,5 +1,5 @@
 import ./helpers { phrase_of }
-import ./parts { Step }
+import ./parts { Step, still }
 import ./phrase { Phrase }
 
 // Breath plays each key for 0.4 seconds, and rests for a second after it.
@@ -30,4 +30,40 @@ test "the last key doesn't count in the first half of a part" {
 test "the last key doesn't count where the part has it earlier" {
   expect not gets_to_the_end([2, 2, 2], [2, 2]) and not gets_to_the_end([1, 2, 2], [3, 2])
   expect gets_to_the_end([2, 2, 2], [2, 2, 2]) and gets_to_the_end([2, 2, 2], [2, 1, 2])
+}
+
+// Breath plays `played` and then rests for 0.8 seconds. It has until 5 seconds to come in.
+fn is_done(asked: [(Step, Int, Int)], played: [(Step, Int, Int)]) -> Bool {
+  example = phrase_of(asked.map(((step, from, to)) => (Part.breath, step, from, to)))
+  sung = phrase_of(played.map(((step, from, to)) => (Part.breath, step, from, to)))
+  has_finished(example, sung + List.filled(40, still), :breath, 250)
+}
+
+const twice: List<(Step, Int, Int)> = [(2, 0, 600), (2, 4000, 4600)]
+
+test "a last note that's like the first could be a fresh start" {
+  expect not is_done(twice, twice)
+  expect not is_done(twice, [(2, 0, 100), (2, 2000, 2300)])
+}
+
+test "it couldn't if it's too late, too short, or followed by too long a rest" {
+  expect not is_done(twice, [(2, 0, 600), (2, 4980, 5580)])
+  expect is_done(twice, [(2, 0, 600), (2, 5000, 5600)])
+  expect is_done(twice, [(2, 0, 600), (2, 4000, 4280)])
+
+  // At the last note's pace, the first rest would last 0.6 seconds.
+  brisk: List<(Step, Int, Int)> = [(2, 0, 600), (2, 1200, 1800)]
+  expect is_done(brisk, brisk)
+}
+
+test "a fresh start of several notes needn't be exact, but has to have the part's rhythm" {
+  asked: List<(Step, Int, Int)> = [(2, 0, 400), (2, 800, 1200), (2, 4000, 4400)]
+  expect not is_done(asked, [(2, 0, 100), (2, 2000, 2360), (2, 2840, 3200)])
+  expect is_done(asked, asked)
+}
+
+test "someone who has played it all and begun again hasn't finished" {
+  asked: List<(Step, Int, Int)> = [(1, 0, 600), (3, 4000, 5000)]
+  hurried: List<(Step, Int, Int)> = [(1, 0, 300), (3, 2000, 2500)]
+  expect is_done(asked, hurried) and not is_done(asked, hurried + [(1, 3000, 3600)])
 }
