@@ -1,11 +1,12 @@
 // One attempt at a card, as it's being sung.
+import ./finish { has_finished }
 import ./parts { Cast, Part, Pose, combine, rest, still, trio }
 import ./phrase { Phrase, level_at, pose_at }
 
 // The recording starts this many ticks before the example does, to catch anyone who comes in early.
 pub const run_up = 30
 
-// A take ends after this many ticks with no key down, or more if its example has a rest in it.
+// A take ends after this many ticks with no key down, or more if someone may only be resting.
 const closing_silence = 40
 
 // People get this many ticks more than they should need, to come in or to come back from a rest.
@@ -70,7 +71,20 @@ pub fn Take.is_over(self) -> Bool {
   latest_start = run_up + @example.size + leeway
   if @sung.size < latest_start { return false }
   if @sung.size >= latest_start + @example.size * slowest + closing_silence { return true }
-  @sung[max(0, @sung.size - final_silence(@example))..].all(pose => pose == still)
+  if @is_silent_for(final_silence(@example)) { return true }
+
+  // This is asked just once in each silence. Whoever may be resting then gets the whole wait, in
+  // case they rest for longer than their pace suggests.
+  is_time_to_ask = @is_silent_for(closing_silence)
+    and (@sung.size == latest_start or not @is_silent_for(closing_silence + 1))
+  is_time_to_ask
+    and Part.all.all(
+      part => @cast.of(part) == :page or has_finished(@example, @sung, part, latest_start)
+    )
+}
+
+fn Take.is_silent_for(self, ticks: Int) -> Bool {
+  @sung[max(0, @sung.size - ticks)..].all(pose => pose == still)
 }
 
 // A rest mustn't be mistaken for the end, however slowly it's sung, and even by one player alone.

@@ -1,5 +1,5 @@
 import ./cards { Card, Tempo }
-import ./helpers { imitate, sing, three_people }
+import ./helpers { imitate, phrase_of, sing, three_people }
 import ./parts { Player, Trio, trio }
 import ./phrase { Note, notes }
 
@@ -30,7 +30,8 @@ test "a stuck key doesn't keep a take going" {
   expect attempt.is_over() and attempt.sung.size == 30 + 132 + 20 + 264 + 40
 }
 
-// The ticks of silence that end a take: 40, or 20 more than a part's longest rest at half speed.
+// The ticks of silence that end an unfinished take: 40, or 20 more than a part's longest rest at
+// half speed.
 table silence_after(card: Card, tempo: Tempo) -> Int {
   :gasp or :oops | :natural => 60
   :gasp or :oops | :slow    => 80
@@ -41,9 +42,13 @@ table silence_after(card: Card, tempo: Tempo) -> Int {
   _              | _        => 40
 }
 
+fn without_pitch(phrase: Phrase) -> Phrase { phrase.map(pose => Trio { ..pose, pitch: rest }) }
+
 test "no card's pause ends a take that's sung at half speed" (card: Card, tempo: Tempo) {
   example = card.example(tempo)
-  expect sing(example, imitate(example, stretch: 200)).sung.size
+  phrase = imitate(example, stretch: 200)
+  expect sing(example, phrase).sung.size == 30 + example.size * 2 + 40
+  expect sing(example, without_pitch(phrase)).sung.size
     == 30 + example.size * 2 + silence_after(card, tempo)
 }
 
@@ -66,7 +71,8 @@ test "two people who start late at half speed are heard out, whoever has the thi
     cast = trio(part => if part == third { player } else { Player.person })
     phrase = imitate(example, trio(part => if part == third { 10_000 } else { 90 }), stretch: 200)
     last_key = phrase.find_last_where(pose => pose != still) else panic("nothing was sung")
-    expect sing(example, phrase, cast).sung.size == last_key + 1 + silence_after(card, :natural)
+    silence = if player == :page { 40 } else { silence_after(card, :natural) }
+    expect sing(example, phrase, cast).sung.size == last_key + 1 + silence
   }
 }
 
@@ -74,19 +80,20 @@ test "a tap on the count, or a key that's held before it, isn't taken for the st
   var phrase = imitate(sneeze, trio(_ => 50), stretch: 200)
   (from, to) = each((30, 39), (0, 30))
   for tick in from..to { phrase[tick] = everything }
-  expect sing(sneeze, phrase).sung.size == 30 + 50 + 272 + 100
+  expect sing(sneeze, phrase).sung.size == 30 + 50 + 272 + 40
 }
 
 test "someone whose part comes in later isn't taken to have started late" {
   gasp = Card.gasp.example(:natural)
   cast: Cast = Trio { breath: :page, pitch: :person, mouth: :page }
-  expect sing(gasp, imitate(gasp), cast).sung.size == 30 + 108 + 60
+  expect sing(gasp, imitate(gasp), cast).sung.size == 30 + 108 + 40
 }
 
 // The sneeze lasts 136 ticks, and Pitch rests for 40 of them.
-test "a take waits for longer than its card's longest rest would last at half speed" {
-  expect sing(sneeze, imitate(sneeze)).sung.size == 30 + 136 + 100
-  expect sing(sneeze, imitate(sneeze, trio(_ => 25))).sung.size == 30 + 25 + 136 + 100
+test "an unfinished take waits for longer than its card's longest rest would last at half speed" {
+  expect sing(sneeze, without_pitch(imitate(sneeze))).sung.size == 30 + 136 + 100
+  expect sing(sneeze, without_pitch(imitate(sneeze, trio(_ => 25)))).sung.size
+    == 30 + 25 + 136 + 100
 }
 
 test "the upper limit leaves room for a late start, and can't be put off by tapping" {
@@ -136,4 +143,35 @@ test "whoever copies a part is heard out, after any fumbling" (
   var phrase: Phrase = fumbles.flat_map(((pose, ticks)) => List.filled(ticks % 60, pose))
   phrase.truncate(run_up + example.size + 19 - came_in)
   expect is_heard_out(example, phrase + copied[run_up..])
+}
+
+test "an exact copy of any of the nine ends 0.8 seconds after it, whichever seats the page has" {
+  example = Card.all[each(0..9)].example(each(Tempo.natural, Tempo.slow))
+  for seats in 0..8 {
+    cast = trio(part => if (seats >> Int(part)) & 1 == 1 { Player.page } else { Player.person })
+    expect sing(example, imitate(example), cast).sung.size == 30 + example.size + 40
+  }
+}
+
+test "a take ends on the same tick when it's recorded all at once" {
+  var attempt = Take(sneeze, Trio { breath: :page, pitch: :page, mouth: :page })
+  attempt.record_until(100_000, still)
+  expect attempt.sung.size == 30 + 136 + 40
+}
+
+// All three hold a key for 0.6 seconds, and the same one again after a rest of 3.4.
+const twice = phrase_of(Part.all.flat_map(part => [(part, 2, 0, 600), (part, 2, 4000, 4600)]))
+
+test "a copy that can't be told from a false start and a fresh one gets the whole wait" {
+  expect sing(twice, imitate(twice)).sung.size == 30 + 230 + 360
+
+  first_note = imitate(twice)[..30 + 200]
+  expect sing(twice, first_note + twice).sung.size == 30 + 200 + 230 + 40
+}
+
+test "people who start afresh are heard out, though they clip their first note" {
+  var phrase = imitate(twice, trio(_ => 150))
+  for tick in 30..36 { phrase[tick] = twice[0] }
+  for tick in 30 + 170..30 + 180 { phrase[tick] = still }
+  expect sing(twice, phrase).sung.size == 30 + 150 + 230 + 40
 }
