@@ -1,0 +1,120 @@
+// When a take's result is shown.
+import test_tabs { BrowserTab, open_tab, wait }
+import ./helpers {
+  Hold, Unplugged, bars, keep, play, record, scores, shifted, status, stretched, whole_sigh,
+}
+import ./state/speaker { Loudspeaker }
+
+with test_tabs, Loudspeaker = Unplugged {}
+
+const alive = "It's alive! 300 of 300 points."
+
+const sneeze_breath: List<Hold> = [("s", 0, 480), ("d", 880, 1360), ("f", 1840, 2720)]
+
+const sneeze_others: List<Hold> = [
+  ("h", 0, 480), ("j", 880, 1360), ("k", 2160, 2720), ("down", 0, 1360), ("right", 1840, 2160),
+  ("left", 2160, 2720),
+]
+
+const sneeze: List<Hold> = sneeze_breath + sneeze_others
+
+const uh_oh: List<Hold> = [
+  ("d", 0, 480), ("d", 880, 1360), ("s", 1360, 2080), ("k", 0, 480), ("j", 880, 2080),
+  ("down", 0, 480), ("down", 880, 1360), ("left", 1360, 2080),
+]
+
+const waiting: List<Hold> = [("s", 0, 600), ("f", 4000, 5000), ("h", 0, 600), ("k", 4000, 5000)]
+const waiting_mouth: List<Hold> = [("down", 0, 4000), ("right", 4000, 5000)]
+const wait_for_it: List<Hold> = waiting + waiting_mouth
+
+fn open_card(label: Str) -> BrowserTab {
+  tab = open_tab("/")
+  tab.click(label)
+  tab
+}
+
+fn open_wait_for_it() -> BrowserTab {
+  tab = open_tab("/")
+  record(tab, wait_for_it)
+  keep(tab, "Wait for it")
+  expect bars(tab) == wait_for_it
+  tab
+}
+
+// The page is still listening just before `ms`, and has its result by the next frame.
+fn expect_end(tab: BrowserTab, holds: [Hold], ms: Int) {
+  play(tab, holds)
+  last_up = holds.map(hold => hold.2).max() else panic("nothing was played")
+  wait(Duration.from_ms(ms - last_up - 1))
+  expect status(tab).starts_with("Sing!")
+  wait(19ms)
+  expect tab.is_visible("Try again")
+}
+
+fn points(tab: BrowserTab) -> List<Text> { scores(tab).map(score => score.words().list()[1]) }
+
+test "an exact copy gets its result 0.8 seconds after its last key" {
+  (label, holds, ms): (Text, List<Hold>, Int) =
+    each(("Sneeze", sneeze, 3520), ("Uh-oh", uh_oh, 2880), ("Sigh", whole_sigh, 3440))
+  tab = open_card(label)
+  expect_end(tab, holds, ms)
+  expect status(tab) == alive
+}
+
+test "so does one with Slowly" {
+  tab = open_card("Sneeze")
+  tab.click("Slowly")
+  expect_end(tab, stretched(sneeze, 150), 4880)
+  expect status(tab) == alive
+}
+
+test "so does a copy of a kept card with a long rest, even if it's late and slow" {
+  tab = open_wait_for_it()
+  expect_end(tab, wait_for_it, 5800)
+  expect status(tab) == alive
+  expect_end(tab, shifted(stretched(wait_for_it, 150), 500), 8800)
+  expect status(tab).starts_with(alive)
+}
+
+test "the result waits for someone who lags" {
+  tab = open_wait_for_it()
+  expect_end(tab, waiting + shifted(waiting_mouth, 200), 6000)
+  expect scores(tab)[2] == "Mouth 91 of 100 Lagged by 200 ms"
+}
+
+test "the page's rests don't hold up the result" {
+  tab = open_wait_for_it()
+  tab.click("Page plays Breath")
+  tab.click("Page plays Pitch")
+  expect_end(tab, waiting_mouth, 5800)
+  expect status(tab).contains("100 of 100 points.")
+}
+
+test "the page's keys count toward the silence" {
+  tab = open_wait_for_it()
+  tab.click("Page plays Mouth")
+  expect_end(tab, stretched(waiting, 80), 5800)
+}
+
+test "a wrong key in the middle doesn't hold up the result" {
+  tab = open_card("Sneeze")
+  expect_end(tab, [("s", 0, 480), ("s", 880, 1360), ("f", 1840, 2720)] + sneeze_others, 3520)
+  expect points(tab) == ["73", "100", "100"]
+}
+
+test "a key that goes down within the 0.8 seconds is part of the take" {
+  tab = open_card("Sneeze")
+  expect_end(tab, sneeze + [("left", 3200, 3400)], 4200)
+  expect points(tab) == ["100", "100", "91"]
+}
+
+test "a copy at double speed ends no sooner than any take can" {
+  tab = open_card("Sneeze")
+  expect_end(tab, stretched(sneeze, 50), 3120)
+  expect status(tab).starts_with(alive)
+}
+
+test "a take gets the longer wait if someone never plays their last note" {
+  tab = open_card("Sneeze")
+  expect_end(tab, sneeze_breath[..2] + sneeze_others, 4720)
+}
