@@ -14,9 +14,9 @@ fn has_played_last_note(example: [Pose], sung: [Pose], part: Part) -> Bool {
   (asked, played) = (notes(example, part), notes(sung, part))
   last = asked.last() else return true
 
-  // The last key may also come earlier in the part, or be hit by mistake near its start.
+  // The last key may also come earlier in the part, or be hit by mistake in place of the first.
   earlier = asked[..asked.size - 1].find_last_where(note => note.step == last.step)
-  needed = max(asked.size / 2, if earlier is some(index) { index + 1 } else { 0 })
+  needed = if asked.size == 1 { 0 } else { (earlier else 0) + 1 }
   played.size > needed and played[needed..].any(note => note.step == last.step)
 }
 

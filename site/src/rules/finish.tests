@@ -21,10 +21,13 @@ test "no number of other keys is taken for the last one" {
   expect not gets_to_the_end([1, 2, 3], played)
 }
 
-test "the last key doesn't count in the first half of a part" {
+test "the last key doesn't count as a first note, unless the part has no other" {
   expect gets_to_the_end([3], [3])
   expect not gets_to_the_end([1, 3], [3]) and not gets_to_the_end([1, 3], [3, 1])
-  expect not gets_to_the_end([1, 2, 1, 3], [1, 3]) and gets_to_the_end([1, 2, 1, 3], [1, 2, 3])
+}
+
+test "someone who stays on one key through three notes still gets to the end" {
+  expect gets_to_the_end([1, 2, 1, 3], [1, 3])
 }
 
 test "the last key doesn't count where the part has it earlier" {

@@ -1,6 +1,7 @@
 import ./cards { Card, Tempo }
-import ./helpers { imitate, phrase_of, sing, three_people }
-import ./parts { Player, Trio, trio }
+import ./draft { tidy }
+import ./helpers { imitate, improvise, phrase_of, sing, three_people }
+import ./parts { Player, Step, Trio, trio }
 import ./phrase { Note, notes }
 
 const sigh = Card.sigh.example(:natural)
@@ -174,4 +175,124 @@ test "people who start afresh are heard out, though they clip their first note" 
   for tick in 30..36 { phrase[tick] = twice[0] }
   for tick in 30 + 170..30 + 180 { phrase[tick] = still }
   expect sing(twice, phrase).sung.size == 30 + 150 + 230 + 40
+}
+
+// A card that could have been recorded. The poses that aren't sung are rests of up to 2.5 seconds.
+fn made_up(poses: [(Pose, u8, Bool)]) -> Phrase? {
+  var sung = poses.flat_map(((pose, ticks, is_sung)) => if is_sung {
+    List.filled(12 + ticks % 31, pose)
+  } else {
+    List.filled(ticks / 2, still)
+  })
+
+  sung.truncate(300)
+  draft = tidy(sung)
+  if draft.flaw() is none { draft.phrase } else { none }
+}
+
+fn last_key_up(phrase: [Pose]) -> Int {
+  (phrase.find_last_where(pose => pose != still) else -1) + 1
+}
+
+// A plain version of when a take ends if nobody finishes, which is how every take once ended.
+fn unfinished_end(example: Phrase, phrase: Phrase, cast: Cast) -> Int {
+  var needed = 40
+  for part in Part.all {
+    asked = notes(example, part)
+    for i in 1..asked.size {
+      needed = max(needed, (asked[i].from - asked[i - 1].to) * 2 + 20)
+    }
+  }
+
+  earliest = 30 + example.size + 20
+  latest = earliest + example.size * 2 + 40
+  var silent = 1000
+  for tick in 0..latest {
+    if tick >= earliest and silent >= needed { return tick }
+    is_silent = combine(cast, pose_at(phrase, tick), pose_at(example, tick - 30)) == still
+    silent = if is_silent { silent + 1 } else { 0 }
+  }
+
+  latest
+}
+
+test "a take ends after the longer wait, or sooner and just 0.8 seconds after a key" (
+  poses: List<(Pose, u8, Bool)>,
+  cast: Cast,
+  before: List<(Pose, u8)>,
+  after: List<(Pose, u8)>,
+  slowness: u8,
+) {
+  set_time_limit(120s)
+  example = made_up(poses) else return
+  copied = imitate(example, stretch: 50 + Int(slowness) % 151)
+  phrase = improvise(before) + copied[..last_key_up(copied)] + improvise(after)
+  sung = sing(example, phrase, cast).sung
+  expect sung.size <= unfinished_end(example, phrase, cast)
+  if sung.size < unfinished_end(example, phrase, cast) {
+    expect sung.size == max(30 + example.size + 20, last_key_up(sung) + 40)
+    for part in Part.all.filter(seat => cast.of(seat) == :person) {
+      expect notes(sung, part).any(note => note.step == notes(example, part).last()?.step)
+    }
+  }
+}
+
+test "whoever copies a kept card is heard out, even after singing it once already" (
+  poses: List<(Pose, u8, Bool)>,
+  tempo: Tempo,
+  slowness: u8,
+  late: u8,
+) {
+  set_time_limit(120s)
+  example = tempo.apply(made_up(poses) else return)
+  start = run_up + example.size + 19 - Int(late) % (example.size + 20)
+  copied = imitate(example, stretch: 200 - Int(slowness) % 151)[run_up..]
+  expect is_heard_out(example, imitate(example, stretch: 50)[..start] + copied)
+}
+
+test "a kept card that ends on new keys ends 0.8 seconds after any copy, with a wrong key or not" (
+  poses: List<(Pose, u8, Bool)>,
+  slowness: u8,
+  late: u8,
+  slip: (Part, u8, Step),
+) {
+  set_time_limit(120s)
+  middle: Phrase = (made_up(poses) else return).map(pose => trio(part => min(2, pose.of(part))))
+  example = middle.first_items(280) + List.filled(20, everything)
+  var slipped = copy example
+  (part, index, step) = slip
+  asked = notes(example, part)
+  if asked.size > 1 and step != 3 {
+    note = asked[Int(index) % (asked.size - 1)]
+    for tick in note.from..note.to { slipped[tick].of(part) = step }
+  }
+
+  start = Int(late) % (example.size + 20)
+  phrase = imitate(slipped, trio(_ => start), 50 + Int(slowness) % 151)
+  expect sing(example, phrase).sung.size == max(30 + example.size + 20, last_key_up(phrase) + 40)
+}
+
+test "a copy of any of the nine but Gasp ends 0.8 seconds after it, however late or slow" {
+  card = Card.all.filter(other => other != :gasp)[each(0..8)]
+  example = card.example(each(Tempo.natural, Tempo.slow))
+  for stretch in [80, 110, 160] {
+    for late in [20, 60, example.size + 19] {
+      phrase = imitate(example, trio(_ => late), stretch)
+      expect sing(example, phrase).sung.size
+        == max(30 + example.size + 20, last_key_up(phrase) + 40)
+    }
+  }
+}
+
+// Breath's last note is on its first key, and at these paces the rest after that would last 0.8 s.
+test "a slow copy of Gasp can be a fresh start, and gets the whole wait" {
+  (tempo, stretch, silence) = each(
+    (Tempo.natural, 150, 40),
+    (Tempo.natural, 160, 60),
+    (Tempo.slow, 110, 80),
+    (Tempo.slow, 170, 40),
+  )
+  example = Card.gasp.example(tempo)
+  phrase = imitate(example, stretch: stretch)
+  expect sing(example, phrase).sung.size == last_key_up(phrase) + silence
 }
