@@ -1,5 +1,6 @@
 // Whether a person has plainly finished their part of a take.
 import ./accuracy { mark }
+import ./alignment { Stretch }
 import ./parts { Part, Pose, rest }
 import ./phrase { level_at, notes }
 import ./take { slowest }
@@ -11,6 +12,15 @@ pub fn has_finished(example: [Pose], sung: [Pose], part: Part, latest_start: Int
 
 // Notes are counted and not compared, so a wrong key on the way is as good as the right one.
 fn has_played_last_note(example: [Pose], sung: [Pose], part: Part) -> Bool {
+  // Nobody is done without playing the last key. Whoever plays it as the last note or later is,
+  // whatever they played before it or after.
+  spec written = notes(example, part)
+  spec made = notes(sung, part)
+  claim if result and written.last() is some(note) { sung.any(pose => pose.of(part) == note.step) }
+  claim if written.last() is some(note) {
+    every i in written.size - 1..made.size { result or made[i].step != note.step }
+  }
+
   (asked, played) = (notes(example, part), notes(sung, part))
   last = asked.last() else return true
 
@@ -23,11 +33,27 @@ fn has_played_last_note(example: [Pose], sung: [Pose], part: Part) -> Bool {
 // Whether the latest notes could be a copy that has more to come. Counting notes can't tell, since
 // those of a false start are counted too.
 fn may_be_midway(example: [Pose], sung: [Pose], part: Part, latest_start: Int) -> Bool {
+  claim every pace in 50..=200 {
+    every from in 0..latest_start {
+      if is_partial_copy(example, sung, part, latest_start, from, pace) { result }
+    }
+  }
+
   first = example.find_where(pose => pose.of(part) != rest) else return false
   last = example.find_last_where(pose => pose.of(part) != rest) else return false
   last_held = sung.find_last_where(pose => pose.of(part) != rest) else return false
   for stretch in 50..=100 * slowest {
+    invariant every pace in 50..stretch {
+      every from in 0..latest_start {
+        not is_partial_copy(example, sung, part, latest_start, from, pace)
+      }
+    }
+
     for start in 0..latest_start {
+      invariant every from in 0..start {
+        not is_partial_copy(example, sung, part, latest_start, from, stretch)
+      }
+
       came_in = start + (first * stretch).ceil_div(100)
       if came_in >= latest_start or level_at(sung, part, came_in) == rest { continue }
       if (sung.size - start) * 100 >= (last + 1) * stretch { continue }
@@ -45,9 +71,11 @@ fn follows(
   sung: [Pose],
   part: Part,
   start: Int,
-  stretch: Int,
+  stretch: Stretch,
   last_held: Int,
 ) -> Bool {
+  claim if is_copy(example, sung, part, start, stretch) { result }
+
   for tick in reverse start..sung.size {
     (held, reached) = (sung[tick].of(part), (tick - start) * 100 / stretch)
     if held == level_at(example, part, reached) { continue }
@@ -55,4 +83,61 @@ fn follows(
   }
 
   true
+}
+
+spec fn is_copy(example: [Pose], sung: [Pose], part: Part, start: Int, stretch: Int) -> Bool {
+  every tick in start..sung.size {
+    level_at(sung, part, tick) == level_at(example, part, (tick - start) * 100 / stretch)
+  }
+}
+
+// A copy whose first note was sung in time, and whose last isn't over.
+spec fn is_partial_copy(
+  example: [Pose],
+  sung: [Pose],
+  part: Part,
+  latest_start: Int,
+  start: Int,
+  stretch: Int,
+) -> Bool {
+  first = example.find_where(pose => pose.of(part) != rest) else return false
+  last = example.find_last_where(pose => pose.of(part) != rest) else return false
+  came_in = start + (first * stretch + 99) / 100
+  is_copy(example, sung, part, start, stretch)
+    and came_in < latest_start
+    and level_at(sung, part, came_in) != rest
+    and (sung.size - start) * 100 < (last + 1) * stretch
+}
+
+// Someone who is copying their part, and has a note still to come, is never taken to have finished.
+pub proof fn a_copy_is_not_finished_early(
+  example: [Pose],
+  sung: [Pose],
+  part: Part,
+  latest_start: Int,
+  start: Size,
+  came_in: Size,
+  last: Size,
+  stretch: Int,
+) {
+  require 50 <= stretch <= 200
+  require is_copy(example, sung, part, start, stretch)
+  require start <= came_in < latest_start, level_at(sung, part, came_in) != rest
+  require level_at(example, part, last) != rest, (sung.size - start) * 100 < (last + 1) * stretch
+  require every tick, pose in example {
+    pose.of(part) == rest
+      or level_at(example, part, tick - 1) != rest
+      or level_at(example, part, tick + 1) != rest
+  }
+
+  claim not has_finished(example, sung, part, latest_start)
+
+  // The copy's first note came no later than `came_in`. A fast copy may skip its first tick.
+  first = example.find_where(pose => pose.of(part) != rest) else return
+  prove first <= (came_in - start) * 100 / stretch
+  at = start + (first * stretch + 99) / 100
+  prove at <= came_in
+  prove first <= (at - start) * 100 / stretch <= first + 1
+  prove sung[at].of(part) != rest
+  prove is_partial_copy(example, sung, part, latest_start, start, stretch)
 }

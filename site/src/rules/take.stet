@@ -1,5 +1,5 @@
 // One attempt at a card, as it's being sung.
-import ./finish { has_finished }
+import ./finish { a_copy_is_not_finished_early, has_finished }
 import ./parts { Cast, Part, Pose, combine, rest, still, trio }
 import ./phrase { Phrase, level_at, pose_at }
 
@@ -67,6 +67,29 @@ pub fn Take.is_over(self) -> Bool {
   claim if result and @sung.size < run_up + 3 * @example.size + 60 {
     every tick in @sung.size - 40..@sung.size { pose_at(@sung, tick) == still }
   }
+
+  // Nothing ends it before people have had their time to come in, or puts it off past the longer
+  // wait. Only people who have all finished can make it end before that.
+  spec has_waited = @sung.size >= run_up + @example.size + 20
+  spec is_long_silent = every tick in @sung.size - final_silence(@example)..@sung.size {
+    pose_at(@sung, tick) == still
+  }
+
+  spec have_all_finished = every part: Part {
+    @cast.of(part) == :page or has_finished(@example, @sung, part, run_up + @example.size + 20)
+  }
+
+  claim if result { has_waited }
+  claim if has_waited and is_long_silent { result }
+  claim if result and @sung.size < run_up + 3 * @example.size + 60 {
+    is_long_silent or have_all_finished
+  }
+
+  // Once they have, it ends 0.8 seconds after the last key, or as soon after that as it may.
+  spec is_silent = every tick in @sung.size - 40..@sung.size { pose_at(@sung, tick) == still }
+  spec is_first_chance =
+    pose_at(@sung, @sung.size - 41) != still or @sung.size == run_up + @example.size + 20
+  claim if has_waited and have_all_finished and is_silent and is_first_chance { result }
 
   latest_start = run_up + @example.size + leeway
   if @sung.size < latest_start { return false }
@@ -136,6 +159,7 @@ pub proof fn a_part_is_never_cut_short(
 ) {
   spec (example, sung) = (attempt.example, attempt.sung)
 
+  require attempt.cast.of(part) == :person
   require 50 <= stretch <= 200
   require every tick in start..sung.size {
     sung[tick].of(part) == level_at(example, part, (tick - start) * 100 / stretch)
@@ -155,7 +179,19 @@ pub proof fn a_part_is_never_cut_short(
   claim if attempt.is_over() { (sung.size - start) * 100 >= (last + 1) * stretch }
 
   if attempt.is_over() and (sung.size - start) * 100 < (last + 1) * stretch {
-    // The take ended in silence, and the example has a note soon after that silence began.
+    // They haven't finished, so the take can only have ended after the longer wait.
+    a_copy_is_not_finished_early(
+      example,
+      sung,
+      part,
+      run_up + example.size + 20,
+      start,
+      came_in,
+      last,
+      stretch,
+    )
+
+    // The example has a note soon after that silence began.
     silent_from = sung.size - final_silence(example)
     prove came_in < silent_from
     reached = (silent_from - start) * 100 / stretch
