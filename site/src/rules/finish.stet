@@ -134,10 +134,10 @@ pub proof fn a_copy_is_not_finished_early(
 
   // The copy's first note came no later than `came_in`. A fast copy may skip its first tick.
   first = example.find_where(pose => pose.of(part) != rest) else return
-  prove first <= (came_in - start) * 100 / stretch
   at = start + (first * stretch + 99) / 100
   prove at <= came_in
-  prove first <= (at - start) * 100 / stretch <= first + 1
   prove sung[at].of(part) != rest
+
+  // So this start and pace are among those that `may_be_midway` looks for.
   prove is_partial_copy(example, sung, part, latest_start, start, stretch)
 }
