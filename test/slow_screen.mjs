@@ -42,6 +42,42 @@ await runTests({
     assert.deepEqual(await tab.texts(".points"), ["100 of 100", "100 of 100", "91 of 100"]);
   },
 
+  async "the longest card, sung Slowly at half speed, ends on the frame after its 0.8 seconds"(open) {
+    const tab = await open(holdTheClock);
+    const frame = time => tab.run(it => window.happen(it), { type: "frame", time });
+    const shows = (css, text) => until(text, () => tab.texts(css), found => found.join().includes(text));
+
+    // Long notes and a long rest leave the most starts and paces to rule out.
+    const card = [
+      ["KeyS", 0, 3000], ["KeyH", 0, 3000], ["ArrowLeft", 0, 5000],
+      ["KeyF", 5000, 6000], ["KeyK", 5000, 6000], ["ArrowRight", 5000, 6000],
+    ];
+    async function play(button, clickedAt, stretch) {
+      await frame(clickedAt);
+      await tab.click(button);
+      const keys = card.flatMap(([code, from, to]) => [
+        { type: "keydown", code, time: clickedAt + 1800 + from * stretch },
+        { type: "keyup", code, time: clickedAt + 1800 + to * stretch },
+      ]);
+      for (const key of keys.sort((a, b) => a.time - b.time)) await tab.run(it => window.happen(it), key);
+      return clickedAt + 1800 + 6000 * stretch;
+    }
+
+    await frame(await play("Make a card", 1000, 1));
+    await tab.click("Keep");
+    await shows("dialog", "Name your card");
+    await tab.send("Input.insertText", { text: "Long" });
+    await tab.click("Keep it");
+    await shows("h2.name", "Long");
+    await tab.run(() => document.querySelector(".cue-card [role=switch]").click());
+
+    const lastKeyUp = await play("Your turn", 20_000, 3);
+    await frame(lastKeyUp + 799);
+    await shows(".cue-card [role=status]", "Sing!");
+    await frame(lastKeyUp + 800);
+    await shows(".cue-card [role=status]", "300 of 300 points.");
+  },
+
   async "the count starts at three, after a frame whose time isn't a round number"(open) {
     const tab = await open(holdTheClock);
     await tab.run(it => window.happen(it), { type: "frame", time: 3000.1 });
