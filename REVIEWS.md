@@ -71,3 +71,65 @@ README.md gives each of these, and each can cost someone a take, a wait or a dra
 Two of the README's figures are a little narrow. Copies of kept cards lost points at up to 93% of
 the card's time, and not just 75%, though never more than 4. And from some starts, Gasp gets the
 longer wait in copies that take up to 97% longer, or 85% with Slowly, and not just 70%.
+
+## 2027-01-09, a second look, at 749d468
+
+The review above was mostly of when takes end, so this one is of the judging, the storage and the
+controls. Times and seats are as above, and the bugs are numbered on from there. I saw each of them
+in the built page, in Chromium.
+
+Through the rules alone, two people copied a card exactly while the third was early, late or at
+another pace. That was 7,128 takes of the nine, and about 12,500 of random kept cards. On the page,
+I recorded and kept 44 messy cards, copied each from my own working of the tidying rule, and played
+each with the page in a seat. Those were all right. I also tried building a card a seat at a time,
+wrong keys, blocked and damaged storage, Change keys with odd keys, Tab and Enter, four fingers at
+once, forced colors and 16 widths. I didn't listen to the voice, or try a real phone.
+
+### Bugs, worst first
+
+**5. On a kept card, a player who's exact is blamed for another's lag, or loses a star for it.**
+- Card: Breath has S from 0 to 1,000. Mouth has → from 0 to 1,000, and ↓ from there to 3,500. Pitch
+  has J from 2,000 to 3,500.
+- Take: Pitch and Mouth copy it exactly from the count. Breath is 300 late, from 300 to 1,300.
+- Right: "Breath lagged", and the other two get 100 and are on time. SPEC.md says that the ribbons
+  show who led and who lagged, and README.md that "two who agree outvote the third". If the page
+  sings Pitch, that's just what is said, and Breath gets 61.
+- Seen: "It's alive! 280 of 300 points. Mouth led. You took 8% less time, which is fine." Mouth gets
+  90 and "Led by 160 ms". Breath gets 94, "On time", and a star that's saved.
+- Another card has S from 0 to 500, and then J and → from 500 to 1,000. With Breath 300 late again,
+  Breath is named, but Pitch and Mouth get 80 each for exact copies, and no stars.
+- With one player 200 or 300 out, an exact player was named in 184 of 9,468 takes of random cards.
+  None of those cards had all three parts both starting and ending together. It never happened on
+  the nine.
+
+**6. With forced colors, as in Windows' high contrast, the stars and the moving line are wrong.**
+- Turn on `forced-colors: active`, play Sigh with Mouth 200 late, and press Listen.
+- Right: a card that was never sung shows no earned star. The line and the marks can be seen, since
+  the page says to "come in when the line reaches your first key".
+- Seen: every card but the chosen one shows three solid black stars, earned or not. The line is
+  white on white, except where it crosses ink. The dots and arrows are gone, though figures stay.
+
+**7. Escape doesn't stop a take while a tooltip is showing.**
+- Start a take, move the mouse onto a card or Mute until its tip shows, and press Escape.
+- Right: "Escape stops a take", as README.md says.
+- Seen: the take goes on, and it takes a second Escape to stop it.
+
+**8. Try again sticks out of the card, in a window from 770 to about 815 pixels wide.**
+- Finish a take in a window of 770 by 1,100, or on an upright tablet of 800 by 1,280.
+- Right: the buttons stay on the card, as they do at 768 and at 850.
+- Seen: the button hangs 33 pixels over the card's edge at 770, and 13 at 800. At 770 and 780 its
+  end is off the screen, and the page scrolls sideways. It still works.
+
+### Known gaps, for the owner to decide
+
+The first two follow from rules in README.md. It doesn't mention the others.
+- **A wrong key can be called leading.** On Sigh, Mouth holds ← for the whole card, and so comes in
+  and lets go exactly with the others. It's told "Led by 720 ms, missed 1", and the summary says
+  "Mouth led." Breath, holding D in place of the first F, is told "Led by 240 ms, missed 1".
+- **Coming in early on Record again can delete another part's last note.** A draft's Breath has S,
+  D from 3,000, and F from 5,700 to 6,000. The page takes Breath and Mouth, and Pitch records from
+  100 before the count. The 6 seconds run out early, and the F is gone, with no warning or undo.
+- **One damaged best hides all of the nine's.** With Sigh's saved as 900, Wow's three stars are gone
+  too, with no notice, and the next take saves over them. A kept card's damage harms no other.
+- **The notice that saving failed covers five keys** at 800 by 390, including all of Pitch's, until
+  it's dismissed. It came after the first take, with storage blocked.
