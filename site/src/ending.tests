@@ -1,7 +1,7 @@
 // When a take's result is shown.
 import test_tabs { BrowserTab, open_tab, wait }
 import ./helpers {
-  Hold, Unplugged, bars, keep, play, record, scores, shifted, status, stretched, whole_sigh,
+  Hold, Unplugged, open_kept, play, scores, shifted, status, stretched, whole_sigh,
 }
 import ./state/speaker { Loudspeaker }
 
@@ -33,13 +33,7 @@ fn open_card(label: Str) -> BrowserTab {
   tab
 }
 
-fn open_wait_for_it() -> BrowserTab {
-  tab = open_tab("/")
-  record(tab, wait_for_it)
-  keep(tab, "Wait for it")
-  expect bars(tab) == wait_for_it
-  tab
-}
+fn open_wait_for_it() -> BrowserTab { open_kept("Wait for it", wait_for_it) }
 
 // The page is still listening just before `ms`, and has its result by the next frame.
 fn expect_end(tab: BrowserTab, holds: [Hold], ms: Int) {

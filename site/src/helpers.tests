@@ -1,5 +1,5 @@
 // Ways for the page tests to play the page and read it back.
-import test_tabs { BrowserTab, css, role, wait }
+import test_tabs { BrowserTab, css, open_tab, role, wait }
 import ./rules/parts { Part }
 import ./state/speaker { Loudspeaker }
 
@@ -123,6 +123,15 @@ pub fn keep(tab: BrowserTab, name: Str) {
   tab.click("Keep")
   tab.type("Name your card", name)
   tab.click("Keep it")
+}
+
+// Opens the page, and makes a card that has just these notes.
+pub fn open_kept(name: Str, holds: [Hold]) -> BrowserTab {
+  tab = open_tab("/")
+  record(tab, holds)
+  keep(tab, name)
+  expect bars(tab) == holds
+  tab
 }
 
 // The names of the cards that come after the nine.

@@ -1,6 +1,8 @@
 // Three people, who lead or lag only against each other.
 import test_tabs { BrowserTab, css, open_tab }
-import ./helpers { Hold, Unplugged, perform, scores, shifted, status, stretched, whole_sigh }
+import ./helpers {
+  Hold, Unplugged, bests, open_kept, perform, scores, shifted, status, stretched, whole_sigh,
+}
 import ./state/speaker { Loudspeaker }
 
 with test_tabs, Loudspeaker = Unplugged {}
@@ -79,4 +81,27 @@ test "three who come in together didn't lead, just because two of them lift a ke
   ]
   perform(tab, breath + pitch + mouth)
   expect tab.texts(css(".timing")) == List.filled(3, "On time")
+}
+
+// Breath's note is over before Pitch's begins, so a change of pace could hide Breath's lag.
+const relay_breath: List<Hold> = [("s", 0, 1000)]
+const relay_others: List<Hold> = [("j", 2000, 3500), ("right", 0, 1000), ("down", 1000, 3500)]
+
+test "on a kept card, the one who lags is named, whenever the take starts" {
+  tab = open_kept("Relay", relay_breath + relay_others)
+  perform(tab, shifted(shifted(relay_breath, 300) + relay_others, each(0, 500)))
+  expect status(tab) == "Nearly breathing. 261 of 300 points. Breath lagged."
+  expect scores(tab)
+    == ["Breath 61 of 100 Lagged by 300 ms", "Pitch 100 of 100 On time", "Mouth 100 of 100 On time"]
+  expect bests(tab, "Relay") == "Breath 61, Pitch 100, Mouth 100"
+  expect tab.count(css(".breath .starred")) == 0
+}
+
+test "two who are exact keep their stars, though the third lags into their note" {
+  others: List<Hold> = [("j", 500, 1000), ("right", 500, 1000)]
+  tab = open_kept("Handover", [("s", 0, 500)] + others)
+  perform(tab, [("s", 300, 800)] + others)
+  expect scores(tab)
+    == ["Breath 35 of 100 Lagged by 300 ms", "Pitch 100 of 100 On time", "Mouth 100 of 100 On time"]
+  expect tab.count(css(".pitch .starred, .mouth .starred")) == 2
 }
