@@ -1,4 +1,6 @@
 // Ways to write phrases and takes for the tests.
+import random
+import ./draft { tidy }
 import ./parts { Cast, Part, Pose, Step, Trio, still, trio }
 import ./phrase { Phrase, level_at, pose_at }
 import ./take { Take, run_up }
@@ -45,4 +47,25 @@ pub fn in_unison(from: Int, to: Int) -> List<Held> { Part.all.map(part => (part,
 // Each pose is held for up to 0.6 seconds, so some join a moment and some open one.
 pub fn improvise(poses: [(Pose, u8)]) -> Phrase {
   poses.flat_map(((pose, ticks)) => List.filled(ticks % 31, pose))
+}
+
+// A card that could be kept. Each part has up to four notes, anywhere among a few moments, so one
+// part is often over before another begins. The ticks between moments are drawn too.
+pub fn drawn_card(seed: u64) -> Phrase {
+  var rng = random.new(seed)
+  loop {
+    var moments: List<Int> = [0]
+    for i in 0..2 + rng.below(5) { moments.push(moments[i] + 240 + 20 * rng.below(39)) }
+    var keys = List<Held>()
+    for part in Part.all {
+      for _ in 0..1 + rng.below(4) {
+        from = rng.below(moments.size - 1)
+        to = min(from + 1 + rng.below(2), moments.size - 1)
+        keys.push((part, 1 + rng.below(3), moments[from], moments[to]))
+      }
+    }
+
+    draft = tidy(phrase_of(keys))
+    if draft.flaw() is none { return draft.phrase }
+  }
 }

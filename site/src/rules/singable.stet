@@ -1,4 +1,4 @@
-// The proof that a card can be sung, whatever was recorded for it.
+// The proofs that a card can be sung, whatever was recorded for it.
 import ./accuracy { accuracy }
 import ./alignment { align, as_counted }
 import ./cards { Tempo }
@@ -36,6 +36,30 @@ pub proof fn an_exact_copy_gets_300(card: Kept, tempo: Tempo, attempt: Take) {
       is_steady(card.draft, tempo, tick)
     }
   }
+}
+
+// Two people who copy their parts of a kept card exactly from the count get 100 and are on time,
+// whatever the third does.
+pub proof fn two_exact_players_are_blameless(
+  card: Kept,
+  tempo: Tempo,
+  attempt: Take,
+  part: Part,
+  partner: Part,
+) {
+  spec (example, sung) = (attempt.example, attempt.sung)
+
+  require example == tempo.apply(card.draft.phrase)
+  require every seat: Part { attempt.cast.of(seat) == :person }
+  require attempt.is_over()
+  require part != partner, is_exact(example, sung, part), is_exact(example, sung, partner)
+
+  claim Verdict(attempt).points(part) == 100
+  claim Verdict(attempt).timing(part) == :on_time
+}
+
+spec fn is_exact(example: [Pose], sung: [Pose], part: Part) -> Bool {
+  every tick, pose in sung { pose.of(part) == level_at(example, part, tick - run_up) }
 }
 
 proof fn keeps_its_notes(draft: Draft, tempo: Tempo, part: Part) {

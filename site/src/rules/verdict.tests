@@ -1,6 +1,6 @@
 import ./alignment { Stretch, as_counted }
 import ./cards { Card, Tempo }
-import ./helpers { imitate, on_time, sing, three_people }
+import ./helpers { Held, drawn_card, imitate, on_time, phrase_of, sing, three_people }
 import ./parts { Cast, Level, Pose, Step, still }
 import ./phrase { Phrase, level_at }
 
@@ -336,4 +336,69 @@ test "a false start that all three share doesn't excuse one who then comes in la
   for tick in 30..45 { phrase[tick].mouth = 0 }
   verdict = Verdict(sing(sigh, phrase))
   expect Part.all.map(part => verdict.timing(part)) == [:on_time, :on_time, :lagged(100)]
+}
+
+// Two people copy `example` from `start` at one pace. The third has a start and a pace of their
+// own.
+fn two_against_one(
+  example: Phrase,
+  odd_one: Part,
+  start: Int,
+  stretch: Int,
+  odd_start: Int,
+  odd_stretch: Int,
+) -> Phrase {
+  var phrase = imitate(example, trio(_ => start), stretch)
+  for tick, pose in imitate(example, trio(_ => odd_start), odd_stretch) {
+    phrase[tick].of(odd_one) = pose.of(odd_one)
+  }
+
+  phrase
+}
+
+fn is_blameless(verdict: Verdict, part: Part) -> Bool {
+  verdict.points(part) == 100 and verdict.timing(part) == :on_time
+}
+
+test "two who copy any card at its pace get 100 and are on time, whatever the third does" (
+  seed: u64,
+  tempo: Tempo,
+  late: u8?,
+  odd_late: u8,
+  odd_stretch: Stretch?,
+  slips: List<Slip>,
+) {
+  set_time_limit(120s)
+  example = tempo.apply(drawn_card(seed))
+  start = Int(late else 0) % 50
+  odd_start = start + (Int(odd_late) + 45) % 60 - 30
+  for odd_one in Part.all {
+    phrase = two_against_one(example, odd_one, start, 100, odd_start, odd_stretch else 100)
+    own_slips = slips.map(slip => Slip { ..slip, part: odd_one })
+    verdict = Verdict(sing(example, with_slips(phrase, own_slips)))
+    expect verdict.alignment == Alignment { start: run_up + start, stretch: 100 }
+    expect Part.all.all(part => part == odd_one or is_blameless(verdict, part))
+  }
+}
+
+test "two who share another pace are on time, though the third is 300 ms behind" {
+  set_time_limit(120s)
+  for seed in 0..30 {
+    (example, odd_one) = (drawn_card(u64(seed)), Part.all[seed % 3])
+    stretch = 55 + 5 * seed
+    verdict = Verdict(sing(example, two_against_one(example, odd_one, 10, stretch, 25, stretch)))
+    expect Part.all.all(part => part == odd_one or verdict.timing(part) == :on_time)
+  }
+}
+
+test "two who agree only as closely as people do still outvote the third" {
+  relay: List<Held> = [
+    (:breath, 1, 0, 1000), (:pitch, 2, 2000, 3500), (:mouth, 3, 0, 1000), (:mouth, 2, 1000, 3500),
+  ]
+  sung: List<Held> = [
+    (:breath, 1, 300, 1300), (:pitch, 2, 1960, 3520), (:mouth, 3, 20, 960), (:mouth, 2, 960, 3480),
+  ]
+  verdict = Verdict(sing(phrase_of(relay), imitate(phrase_of(sung))))
+  expect is_blameless(verdict, :pitch) and is_blameless(verdict, :mouth)
+  expect verdict.timing(:breath) is :lagged(_)
 }
