@@ -3,8 +3,9 @@
 // Only two things are forgiven, which are when the singing starts and how fast it goes. A freer
 // alignment would bend to meet each late key, and hide the very thing that the ribbons should show.
 import ./moves { Cue, cues }
-import ./parts { Part, Pose }
+import ./parts { Part, Pose, Trio, trio }
 import ./take { run_up, slowest }
+import ./timing { grace }
 
 // How long the take lasts, as a percentage of the example.
 pub type Stretch = Int where 50 <= it <= 100 * slowest
@@ -37,41 +38,72 @@ pub proof fn is_drawn_where_it_is_judged(alignment: Alignment, tick: Int) {
   claim alignment.place(judged) <= tick * 100 <= alignment.place(judged + 1)
 }
 
-// Finds the one alignment that suits the three parts best.
+// Finds the one alignment that suits the three parts best, unless two of them outvote the third.
 pub fn align(example: [Pose], sung: [Pose]) -> Alignment {
-  // If every cue was met on the count, nothing is moved.
-  spec is_on_the_count = every part: Part {
-    every cue in cues(example, sung, part) { cue.made.has(run_up + cue.asked.tick) }
+  // If two parts met every cue on the count, nothing is moved.
+  spec are_two_on_the_count = any odd_one: Part {
+    every part: Part {
+      part == odd_one or is_on_the_count(cues(example, sung, part))
+    }
   }
 
-  claim if is_on_the_count { result == as_counted }
+  claim if are_two_on_the_count { result == as_counted }
 
-  voters = Part.all.map(part => cues(example, sung, part))
-  var best = as_counted, least = misfit(as_counted, voters)
+  voters = trio(part => cues(example, sung, part))
+  var for_three = as_counted, for_two = as_counted, least = misfit(as_counted, voters)
   for stretch in 50..=100 * slowest by 2 {
-    invariant if is_on_the_count { best == as_counted and least == 0 }
+    invariant if are_two_on_the_count { for_two == as_counted and least.of_two == 0 }
 
     for start in 0..sung.size {
       candidate = Alignment { start, stretch }
       cost = misfit(candidate, voters)
-      if cost < least { (best, least) = (candidate, cost) }
+      if cost.of_three < least.of_three { (for_three, least.of_three) = (candidate, cost.of_three) }
+      if cost.of_two < least.of_two { (for_two, least.of_two) = (candidate, cost.of_two) }
     }
   }
 
-  best
+  // Two who are exact at the card's pace aren't moved at all.
+  if least.of_two == 0 or is_outvoted(for_three, for_two, voters) { for_two } else { for_three }
 }
 
-// Each part has one vote, however many cues it has, so two players who agree outvote a busy third.
+spec fn is_on_the_count(asked: [Cue]) -> Bool {
+  every cue in asked { cue.made.has(run_up + cue.asked.tick) }
+}
+
+// Where the parts cover different stretches of a card, a change of pace can meet a late player
+// halfway, and put the blame on two who agree. Two agree if their own fit has them on time at every
+// cue. The third may still settle which of them to follow, and so put the other twice as far out.
+fn is_outvoted(for_three: Alignment, for_two: Alignment, voters: Trio<List<Cue>>) -> Bool {
+  closest = Part.all.sorted_by(part => vote(for_two, voters.of(part)))[..2]
+  shared = closest.flat_map(part => voters.of(part))
+  apart = shared.map(cue => distance(for_two, cue)).max() else return false
+  apart <= grace and shared.any(cue => distance(for_three, cue) > max(grace, 2 * apart))
+}
+
+// How badly an alignment suits all three parts, and the two that it suits best.
+data Misfit { of_three: Int, of_two: Int }
+
 // A change of pace has a small cost too, or it would be used to hide part of one player's lag.
-fn misfit(alignment: Alignment, voters: [List<Cue>]) -> Int {
-  claim result >= 0
-  claim if alignment == as_counted
-      and voters.all(part => part.all(cue => cue.made.has(run_up + cue.asked.tick))) {
-    result == 0
+fn misfit(alignment: Alignment, voters: Trio<List<Cue>>) -> Misfit {
+  claim result.of_two >= 0
+  claim every odd_one: Part {
+    if alignment == as_counted
+        and (every part: Part { part == odd_one or is_on_the_count(voters.of(part)) }) {
+      result.of_two == 0
+    }
   }
 
-  votes = voters.sum(part => part.sum(cue => cue_misfit(alignment, cue)) / max(1, part.size))
-  votes + (alignment.stretch - 100).abs() * 1000
+  votes = trio(part => vote(alignment, voters.of(part)))
+  of_three = votes.breath + votes.pitch + votes.mouth + (alignment.stretch - 100).abs() * 1000
+  Misfit { of_three, of_two: of_three - max(votes.breath, max(votes.pitch, votes.mouth)) }
+}
+
+// Each part has one vote, however many cues it has, so a busy part counts for no more than another.
+fn vote(alignment: Alignment, asked: [Cue]) -> Int {
+  claim result >= 0
+  claim if alignment == as_counted and is_on_the_count(asked) { result == 0 }
+
+  asked.sum(cue => cue_misfit(alignment, cue)) / max(1, asked.size)
 }
 
 // A move that's more than this many ticks from its cue counts the same as one that's missing.
@@ -80,16 +112,22 @@ pub const reach = 25
 // The cost grows almost in step with the distance, which makes the fit follow the middle player
 // rather than the average. The small square settles it halfway when just two are playing.
 fn cue_misfit(alignment: Alignment, cue: Cue) -> Int {
+  ticks = distance(alignment, cue)
+  ticks * 10_000 + ticks * ticks * 50
+}
+
+// How many ticks a cue is from the nearest move that could answer it.
+fn distance(alignment: Alignment, cue: Cue) -> Int {
   claim result >= 0
   claim if cue.made.has(alignment.take_tick(cue.asked.tick)) { result == 0 }
 
   due = alignment.take_tick(cue.asked.tick)
-  var distance = reach
+  var nearest = reach
   for done, tick in cue.made {
-    invariant if cue.made[..done].has(due) { distance == 0 }
+    invariant if cue.made[..done].has(due) { nearest == 0 }
 
-    distance = min(distance, (tick - due).abs())
+    nearest = min(nearest, (tick - due).abs())
   }
 
-  distance * 10_000 + distance * distance * 50
+  nearest
 }

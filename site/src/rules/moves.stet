@@ -1,6 +1,6 @@
 // The moments at which a key goes down or comes up. Timing is judged by these.
 import ./parts { Part, Pose, Step, rest }
-import ./phrase { level_at, notes }
+import ./phrase { Note, level_at, notes }
 
 pub type Gesture = press(Step) | release(Step)
 
@@ -13,11 +13,44 @@ pub data Cue { asked: Move, written: List<Int>, made: List<Int> } where written.
 fn moves(phrase: [Pose], part: Part) -> List<Move> {
   claim every move in result { move.tick == phrase.size or is_heard(phrase, part, move) }
   claim every move: Move { result.has(move) == is_made(phrase, part, move) }
+  claim is_in_order(result)
 
-  notes(phrase, part).flat_map(note => [
+  played = notes(phrase, part)
+  proof notes_move_in_order(played)
+  played.flat_map(ends)
+}
+
+fn ends(note: Note) -> List<Move> {
+  [
     Move { gesture: :press(note.step), tick: note.from },
     Move { gesture: :release(note.step), tick: note.to },
-  ])
+  ]
+}
+
+proof fn notes_move_in_order(played: [Note]) {
+  require every note in played { note.from < note.to }
+  require every j in 0..played.size {
+    every i in 0..j { played[i].to <= played[j].from }
+  }
+
+  claim is_in_order(played.flat_map(ends))
+
+  if played.last() is some(last) {
+    earlier = played[..played.size - 1]
+    notes_move_in_order(earlier)
+    prove played.flat_map(ends) == earlier.flat_map(ends) + ends(last)
+    prove every move in earlier.flat_map(ends) {
+      move.tick < last.from or (move.tick == last.from and move.gesture is :release(_))
+    }
+  }
+}
+
+spec fn is_in_order(among: [Move]) -> Bool {
+  every j in 0..among.size {
+    every i in 0..j {
+      among[i].gesture != among[j].gesture or among[i].tick < among[j].tick
+    }
+  }
 }
 
 spec fn is_heard(phrase: [Pose], part: Part, move: Move) -> Bool {
@@ -51,8 +84,20 @@ pub fn cues(example: [Pose], sung: [Pose], part: Part) -> List<Cue> {
     }
   }
 
+  // A part that has a note has a cue.
+  claim if example.any(pose => pose.of(part) != rest) { not result.is_empty() }
+
+  // Both lists are in order, and `written` has every move of the example that's like the cue.
+  claim every cue in result { is_rising(cue.written) and is_rising(cue.made) }
+  claim every cue in result {
+    every tick: Int {
+      cue.written.has(tick) == is_made(example, part, Move { gesture: cue.asked.gesture, tick })
+    }
+  }
+
   // A key that's still down when the take is ended was never let go.
   played = moves(sung, part).filter(move => move.tick < sung.size)
+  prove every move in played { is_heard(sung, part, move) }
   written = moves(example, part)
   written
     .filter(move => move.gesture is :press(_) or level_at(example, part, move.tick) == rest)
@@ -64,5 +109,16 @@ pub fn cues(example: [Pose], sung: [Pose], part: Part) -> List<Cue> {
 }
 
 fn ticks_like(asked: Move, among: [Move]) -> List<Int> {
+  claim if is_in_order(among) { is_rising(result) }
+  claim every tick: Int {
+    result.has(tick) == among.has(Move { gesture: asked.gesture, tick })
+  }
+
   among.filter(move => move.gesture == asked.gesture).map(move => move.tick)
+}
+
+pub spec fn is_rising(ticks: [Int]) -> Bool {
+  every j in 0..ticks.size {
+    every i in 0..j { ticks[i] < ticks[j] }
+  }
 }

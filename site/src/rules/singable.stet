@@ -8,7 +8,8 @@ import ./moves { cues }
 import ./parts { Part, Pose, rest }
 import ./phrase { level_at, pose_at }
 import ./take { Take, run_up }
-import ./verdict { Verdict }
+import ./timing { answers, is_copied }
+import ./verdict { Verdict, two_on_the_tick_are_on_time }
 
 // Three people who copy a kept card exactly from the count get 300 points, with Slowly or without.
 pub proof fn an_exact_copy_gets_300(card: Kept, tempo: Tempo, attempt: Take) {
@@ -21,21 +22,9 @@ pub proof fn an_exact_copy_gets_300(card: Kept, tempo: Tempo, attempt: Take) {
 
   claim Verdict(attempt).total() == 300
 
-  prove sung.size > run_up + example.size
-  prove every part: Part {
-    every cue in cues(example, sung, part) { cue.made.has(run_up + cue.asked.tick) }
-  }
-
-  prove align(example, sung) == as_counted
-  prove every part: Part { accuracy(example, sung, part, as_counted) == 100 } by {
-    keeps_its_notes(card.draft, tempo, part)
-    prove every tick in Int.min_value() + 3..Int.max_value() - 2 {
-      level_at(example, part, tick) == level_at(example, part, tick - 3)
-        or level_at(example, part, tick) == level_at(example, part, tick + 3)
-    } by {
-      is_steady(card.draft, tempo, tick)
-    }
-  }
+  two_exact_players_are_blameless(card, tempo, attempt, :breath, :pitch)
+  two_exact_players_are_blameless(card, tempo, attempt, :pitch, :mouth)
+  two_exact_players_are_blameless(card, tempo, attempt, :mouth, :breath)
 }
 
 // Two people who copy their parts of a kept card exactly from the count get 100 and are on time,
@@ -56,6 +45,34 @@ pub proof fn two_exact_players_are_blameless(
 
   claim Verdict(attempt).points(part) == 100
   claim Verdict(attempt).timing(part) == :on_time
+
+  prove sung.size > run_up + example.size
+  keeps_its_notes(card.draft, tempo, part)
+  meets_every_cue(example, sung, part)
+  meets_every_cue(example, sung, partner)
+  prove align(example, sung) == as_counted
+  prove accuracy(example, sung, part, as_counted) == 100 by {
+    prove every tick in Int.min_value() + 3..Int.max_value() - 2 {
+      level_at(example, part, tick) == level_at(example, part, tick - 3)
+        or level_at(example, part, tick) == level_at(example, part, tick + 3)
+    } by {
+      is_steady(card.draft, tempo, tick)
+    }
+  }
+
+  two_on_the_tick_are_on_time(Verdict(attempt), part, partner)
+}
+
+proof fn meets_every_cue(example: [Pose], sung: [Pose], part: Part) {
+  spec asked = cues(example, sung, part)
+
+  require sung.size > run_up + example.size, is_exact(example, sung, part)
+
+  claim every cue in asked { cue.made.has(run_up + cue.asked.tick) }
+  claim answers(asked, as_counted).all(answer => answer.late_ms == 0)
+  claim if example.any(pose => pose.of(part) != rest) { not answers(asked, as_counted).is_empty() }
+
+  prove every cue in asked { is_copied(cue, run_up) }
 }
 
 spec fn is_exact(example: [Pose], sung: [Pose], part: Part) -> Bool {

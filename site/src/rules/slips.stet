@@ -24,6 +24,13 @@ pub fn slips(given: Trio<List<Answer>>, part: Part) -> List<Int> {
 
   claim if is_all_shared { result.all(ms => ms == 0) }
 
+  // Nor has someone who keeps to the card along with a partner, whatever the third does.
+  spec has_partner = any other: Part {
+    other != part and given.of(other).all(answer => answer.late_ms == 0)
+  }
+
+  claim if has_partner and given.of(part).all(own => own.late_ms == 0) { result.all(ms => ms == 0) }
+
   given.of(part)
     .filter(answer => is_shared(given, part, answer.asked.tick))
     .map(answer => answer.late_ms - middle_lateness(given, answer.asked.tick))

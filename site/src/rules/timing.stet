@@ -1,6 +1,6 @@
 // Who led and who lagged.
 import ./alignment { Alignment, reach }
-import ./moves { Cue, Move }
+import ./moves { Cue, Move, is_rising }
 import ./phrase { tick_ms }
 
 // Nobody hears a slip of this many ticks, so it costs nothing.
@@ -38,6 +38,11 @@ pub fn answers(cues: [Cue], alignment: Alignment) -> List<Answer> {
     }
   }
 
+  // Someone who makes just the moves that are written, each on its tick, is never late or early.
+  claim if cues.all(cue => is_copied(cue, alignment.start)) and alignment.stretch == 100 {
+    result.all(answer => answer.late_ms == 0)
+  }
+
   paired = cues.filter_map(cue => answer_to(cue, try answering_tick(cue, alignment), alignment))
   if is_in_order(paired, alignment) { return paired }
 
@@ -56,6 +61,21 @@ pub fn answers(cues: [Cue], alignment: Alignment) -> List<Answer> {
   }
 
   strict
+}
+
+// Whether the moves that were made are just those that are written, `start` ticks later.
+pub spec fn is_copied(cue: Cue, start: Int) -> Bool {
+  is_rising(cue.written)
+    and is_rising(cue.made)
+    and cue.written.all(tick => cue.made.any(made => made == start + tick))
+    and cue.made.all(made => cue.written.any(tick => made == start + tick))
+}
+
+proof fn a_copy_pairs_up(cue: Cue, start: Int, count: Size) {
+  require is_copied(cue, start), count <= cue.written.size, count <= cue.made.size
+  claim every i in 0..count { cue.made[i] == start + cue.written[i] }
+
+  if count > 0 { a_copy_pairs_up(cue, start, count - 1) }
 }
 
 spec fn is_nearest(found: Int, ticks: [Int], target: Int) -> Bool {
@@ -78,9 +98,14 @@ fn is_in_order(given: [Answer], alignment: Alignment) -> Bool {
 // If the player made this gesture as often as the example does, the two lists are paired in order.
 // Otherwise a cue and a move have to be each other's nearest, so that no move is counted twice.
 fn answering_tick(cue: Cue, alignment: Alignment) -> Int? {
+  claim if is_copied(cue, alignment.start) and alignment.stretch == 100 {
+    result == alignment.take_tick(cue.asked.tick)
+  }
+
   due = alignment.take_tick(cue.asked.tick)
   all_due = cue.written.map(tick => alignment.take_tick(tick))
   if all_due.size != cue.made.size { return mutually_nearest(cue.made, due, all_due) }
+  proof if is_copied(cue, alignment.start) { a_copy_pairs_up(cue, alignment.start, cue.made.size) }
   cue.made[cue.written.find(cue.asked.tick) else panic("a cue is one of the example's moves")]
 }
 

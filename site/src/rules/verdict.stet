@@ -147,6 +147,17 @@ pub proof fn moving_as_one_is_on_time(verdict: Verdict, part: Part, partner: Par
   claim verdict.timing(part) == :on_time
 }
 
+// Two people who meet their cues on the tick are on time, wherever the third is.
+pub proof fn two_on_the_tick_are_on_time(verdict: Verdict, part: Part, partner: Part) {
+  spec ribbons = verdict.ribbons
+
+  require partner != part, not ribbons.of(part).answers.is_empty()
+  require ribbons.of(part).answers.all(answer => answer.late_ms == 0)
+  require ribbons.of(partner).answers.all(answer => answer.late_ms == 0)
+
+  claim verdict.timing(part) == :on_time
+}
+
 spec fn move_as_one(first: [Answer], second: [Answer]) -> Bool {
   every one in first {
     every other in second { one.asked.tick != other.asked.tick or one.tick == other.tick }

@@ -361,6 +361,7 @@ fn is_blameless(verdict: Verdict, part: Part) -> Bool {
 }
 
 test "two who copy any card at its pace get 100 and are on time, whatever the third does" (
+  card: Card?,
   seed: u64,
   tempo: Tempo,
   late: u8?,
@@ -369,7 +370,7 @@ test "two who copy any card at its pace get 100 and are on time, whatever the th
   slips: List<Slip>,
 ) {
   set_time_limit(120s)
-  example = tempo.apply(drawn_card(seed))
+  example = tempo.apply(card?.example(:natural) else drawn_card(seed))
   start = Int(late else 0) % 50
   odd_start = start + (Int(odd_late) + 45) % 60 - 30
   for odd_one in Part.all {
