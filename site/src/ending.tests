@@ -112,3 +112,14 @@ test "a take gets the longer wait if someone never plays their last note" {
   tab = open_card("Sneeze")
   expect_end(tab, sneeze_breath[..2] + sneeze_others, 4720)
 }
+
+const latecomer: List<Hold> = [
+  ("d", 1000, 2000), ("d", 3000, 3600), ("j", 0, 2000), ("down", 0, 2000),
+]
+
+test "an exact copy is heard out after a false start in its opening rest" {
+  (tap, breath_points): (Hold, Text) = each((("s", 500, 700), "91"), (("d", 0, 300), "88"))
+  tab = open_kept("Latecomer", latecomer)
+  expect_end(tab, stretched(latecomer, 150) + [tap], 6200)
+  expect points(tab) == [breath_points, "100", "100"]
+}
