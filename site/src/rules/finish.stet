@@ -35,7 +35,7 @@ fn has_played_last_note(example: [Pose], sung: [Pose], part: Part) -> Bool {
 fn may_be_midway(example: [Pose], sung: [Pose], part: Part, latest_start: Int) -> Bool {
   claim every pace in 50..=200 {
     every from in 0..latest_start {
-      if is_partial_copy(example, sung, part, latest_start, from, pace) { result }
+      if is_partial_copy(example, sung, part, from, pace) { result }
     }
   }
 
@@ -44,15 +44,11 @@ fn may_be_midway(example: [Pose], sung: [Pose], part: Part, latest_start: Int) -
   last_held = sung.find_last_where(pose => pose.of(part) != rest) else return false
   for stretch in 50..=100 * slowest {
     invariant every pace in 50..stretch {
-      every from in 0..latest_start {
-        not is_partial_copy(example, sung, part, latest_start, from, pace)
-      }
+      every from in 0..latest_start { not is_partial_copy(example, sung, part, from, pace) }
     }
 
     for start in 0..latest_start {
-      invariant every from in 0..start {
-        not is_partial_copy(example, sung, part, latest_start, from, stretch)
-      }
+      invariant every from in 0..start { not is_partial_copy(example, sung, part, from, stretch) }
 
       came_in = start + (first * stretch).ceil_div(100)
       if came_in >= latest_start or level_at(sung, part, came_in) == rest { continue }
@@ -74,7 +70,7 @@ fn follows(
   stretch: Stretch,
   last_held: Int,
 ) -> Bool {
-  claim if is_copy(example, sung, part, start, stretch) { result }
+  claim if is_copy(example, sung, part, start, start, stretch) { result }
 
   for tick in reverse start..sung.size {
     (held, reached) = (sung[tick].of(part), (tick - start) * 100 / stretch)
@@ -85,59 +81,58 @@ fn follows(
   true
 }
 
-spec fn is_copy(example: [Pose], sung: [Pose], part: Part, start: Int, stretch: Int) -> Bool {
-  every tick in start..sung.size {
+// Whether the part is exact from `came_in` on, where the example would have begun at `start`.
+spec fn is_copy(
+  example: [Pose],
+  sung: [Pose],
+  part: Part,
+  start: Int,
+  came_in: Int,
+  stretch: Int,
+) -> Bool {
+  every tick in came_in..sung.size {
     level_at(sung, part, tick) == level_at(example, part, (tick - start) * 100 / stretch)
   }
 }
 
-// A copy whose first note was sung in time, and whose last isn't over.
+// A copy whose first note was sung at `came_in`, and whose last isn't over.
 spec fn is_partial_copy(
   example: [Pose],
   sung: [Pose],
   part: Part,
-  latest_start: Int,
-  start: Int,
+  came_in: Int,
   stretch: Int,
 ) -> Bool {
   first = example.find_where(pose => pose.of(part) != rest) else return false
   last = example.find_last_where(pose => pose.of(part) != rest) else return false
-  came_in = start + (first * stretch + 99) / 100
-  is_copy(example, sung, part, start, stretch)
-    and came_in < latest_start
+  start = came_in - (first * stretch + 99) / 100
+  is_copy(example, sung, part, start, came_in, stretch)
     and level_at(sung, part, came_in) != rest
     and (sung.size - start) * 100 < (last + 1) * stretch
 }
 
-// Someone who is copying their part, and has a note still to come, is never taken to have finished.
+// Someone who is copying their part, and has a note still to come, is never taken to have finished,
+// whatever they played before they came in.
 pub proof fn a_copy_is_not_finished_early(
   example: [Pose],
   sung: [Pose],
   part: Part,
   latest_start: Int,
-  start: Size,
   came_in: Size,
+  first: Size,
   last: Size,
   stretch: Int,
 ) {
+  spec start = came_in - (first * stretch + 99) / 100
+
   require 50 <= stretch <= 200
-  require is_copy(example, sung, part, start, stretch)
-  require start <= came_in < latest_start, level_at(sung, part, came_in) != rest
+  require example.find_where(pose => pose.of(part) != rest) == first
+  require is_copy(example, sung, part, start, came_in, stretch)
+  require came_in < latest_start, level_at(sung, part, came_in) != rest
   require level_at(example, part, last) != rest, (sung.size - start) * 100 < (last + 1) * stretch
-  require every tick, pose in example {
-    pose.of(part) == rest
-      or level_at(example, part, tick - 1) != rest
-      or level_at(example, part, tick + 1) != rest
-  }
 
   claim not has_finished(example, sung, part, latest_start)
 
-  // The copy's first note came no later than `came_in`. A fast copy may skip its first tick.
-  first = example.find_where(pose => pose.of(part) != rest) else return
-  at = start + (first * stretch + 99) / 100
-  prove at <= came_in
-  prove sung[at].of(part) != rest
-
-  // So this start and pace are among those that `may_be_midway` looks for.
-  prove is_partial_copy(example, sung, part, latest_start, start, stretch)
+  // This entry and pace are among those that `may_be_midway` looks for.
+  prove is_partial_copy(example, sung, part, came_in, stretch)
 }

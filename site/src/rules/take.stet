@@ -147,27 +147,29 @@ spec fn plays(phrase: [Pose], part: Part, from: Int, to: Int) -> Bool {
 }
 
 // Anyone who copies their part is heard to its last note, at any pace from half speed to double,
-// whatever they did before `start` and whatever the other seats do. `start` and `came_in` are ticks
-// of the take, and `last` is a tick of the example.
+// whatever they did before its first note and whatever the other seats do. `came_in` is the tick
+// of the take at which they play that note, and `first` and `last` are ticks of the example.
 pub proof fn a_part_is_never_cut_short(
   attempt: Take,
   part: Part,
-  start: Size,
   came_in: Size,
+  first: Size,
   last: Size,
   stretch: Int,
 ) {
   spec (example, sung) = (attempt.example, attempt.sung)
+  spec start = came_in - (first * stretch + 99) / 100
 
   require attempt.cast.of(part) == :person
   require 50 <= stretch <= 200
-  require every tick in start..sung.size {
+  require example.find_where(pose => pose.of(part) != rest) == first
+  require level_at(example, part, last) != rest
+
+  // They come in by 0.4 seconds after the example would have ended, and are exact from then on.
+  require came_in < run_up + example.size + 20
+  require every tick in came_in..sung.size {
     sung[tick].of(part) == level_at(example, part, (tick - start) * 100 / stretch)
   }
-
-  // They come in by 0.4 seconds after the example would have ended.
-  require start <= came_in < run_up + example.size + 20, level_at(sung, part, came_in) != rest
-  require level_at(example, part, last) != rest
 
   // No note lasts just one tick, which double speed could skip.
   require every tick, pose in example {
@@ -179,14 +181,17 @@ pub proof fn a_part_is_never_cut_short(
   claim if attempt.is_over() { (sung.size - start) * 100 >= (last + 1) * stretch }
 
   if attempt.is_over() and (sung.size - start) * 100 < (last + 1) * stretch {
+    // A fast copy may skip the first tick of its first note, but not the second.
+    prove level_at(sung, part, came_in) != rest
+
     // They haven't finished, so the take can only have ended after the longer wait.
     a_copy_is_not_finished_early(
       example,
       sung,
       part,
       run_up + example.size + 20,
-      start,
       came_in,
+      first,
       last,
       stretch,
     )

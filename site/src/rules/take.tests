@@ -1,6 +1,6 @@
 import ./cards { Card, Tempo }
 import ./draft { tidy }
-import ./helpers { imitate, improvise, phrase_of, sing, three_people }
+import ./helpers { drawn_card, imitate, improvise, phrase_of, sing, three_people }
 import ./parts { Player, Step, Trio, trio }
 import ./phrase { Note, notes }
 
@@ -248,6 +248,32 @@ test "whoever copies a kept card is heard out, even after singing it once alread
   start = run_up + example.size + 19 - Int(late) % (example.size + 20)
   copied = imitate(example, stretch: 200 - Int(slowness) % 151)[run_up..]
   expect is_heard_out(example, imitate(example, stretch: 50)[..start] + copied)
+}
+
+// The page has the other seats, so this person alone decides when the take ends.
+fn alone(part: Part) -> Cast {
+  trio(seat => if seat == part { Player.person } else { Player.page })
+}
+
+fn is_part_heard_out(example: Phrase, phrase: Phrase, part: Part) -> Bool {
+  notes(sing(example, phrase, alone(part)).sung, part) == notes(phrase, part)
+}
+
+test "whoever copies a part is heard out, whatever they pressed right up to its first note" (
+  seed: u64,
+  fumbles: List<(Pose, u8)>,
+  slowness: u8,
+  early: u8,
+) {
+  set_time_limit(120s)
+  example = drawn_card(seed)
+  copied = imitate(example, stretch: 200 - Int(slowness) % 151)
+  came_in = run_up + example.size + 19 - Int(early) % (run_up + example.size + 20)
+  before = (List.filled(came_in, still) + improvise(fumbles)).last_items(came_in)
+  for part in Part.all {
+    first = copied.find_where(pose => pose.of(part) != rest) else panic("every part has a note")
+    expect is_part_heard_out(example, before + copied[first..], part)
+  }
 }
 
 test "a kept card that ends on new keys ends 0.8 seconds after any copy, with a wrong key or not" (
