@@ -31,7 +31,7 @@ fn has_played_last_note(example: [Pose], sung: [Pose], part: Part) -> Bool {
 }
 
 // Whether the latest notes could be a copy that has more to come. Counting notes can't tell, since
-// those of a false start are counted too.
+// those of a false start are counted too. A copy begins at its first note, whatever came before.
 fn may_be_midway(example: [Pose], sung: [Pose], part: Part, latest_start: Int) -> Bool {
   claim every pace in 50..=200 {
     every from in 0..latest_start {
@@ -47,32 +47,34 @@ fn may_be_midway(example: [Pose], sung: [Pose], part: Part, latest_start: Int) -
       every from in 0..latest_start { not is_partial_copy(example, sung, part, from, pace) }
     }
 
-    for start in 0..latest_start {
-      invariant every from in 0..start { not is_partial_copy(example, sung, part, from, stretch) }
+    for came_in in 0..latest_start {
+      invariant every from in 0..came_in { not is_partial_copy(example, sung, part, from, stretch) }
 
-      came_in = start + (first * stretch).ceil_div(100)
-      if came_in >= latest_start or level_at(sung, part, came_in) == rest { continue }
+      if level_at(sung, part, came_in) == rest { continue }
+      start = came_in - (first * stretch).ceil_div(100)
       if (sung.size - start) * 100 >= (last + 1) * stretch { continue }
-      if follows(example, sung, part, start, stretch, last_held) { return true }
+      if follows(example, sung, part, start, came_in, stretch, last_held) { return true }
     }
   }
 
   false
 }
 
-// Whether the part has lost no points since `start`, at this pace, and has owed no note since it
-// let go. It's read backward, since most starts and paces go wrong near the end.
+// Whether the part has lost no points since `came_in`, at this start and pace, and has owed no note
+// since it let go. It's read backward, since most starts and paces go wrong near the end.
 fn follows(
   example: [Pose],
   sung: [Pose],
   part: Part,
   start: Int,
+  came_in: Int,
   stretch: Stretch,
   last_held: Int,
 ) -> Bool {
-  claim if is_copy(example, sung, part, start, start, stretch) { result }
+  require -example.size * slowest <= start <= came_in
+  claim if is_copy(example, sung, part, start, came_in, stretch) { result }
 
-  for tick in reverse start..sung.size {
+  for tick in reverse came_in..sung.size {
     (held, reached) = (sung[tick].of(part), (tick - start) * 100 / stretch)
     if held == level_at(example, part, reached) { continue }
     if tick > last_held or mark(example, part, reached, held) == :miss { return false }
