@@ -1,7 +1,7 @@
 // When a take's result is shown.
-import test_tabs { BrowserTab, open_tab, wait }
+import test_tabs { BrowserTab, css, open_tab, wait }
 import ./helpers {
-  Hold, Unplugged, open_kept, play, scores, shifted, status, stretched, whole_sigh,
+  Hold, Unplugged, in_unison, open_kept, play, scores, shifted, status, stretched, whole_sigh,
 }
 import ./state/speaker { Loudspeaker }
 
@@ -122,4 +122,21 @@ test "an exact copy is heard out after a false start in its opening rest" {
   tab = open_kept("Latecomer", latecomer)
   expect_end(tab, stretched(latecomer, 150) + [tap], 6200)
   expect points(tab) == [breath_points, "100", "100"]
+}
+
+// The last keys are the first ones again.
+const out_and_back: List<Hold> = [
+  ("d", 0, 600), ("f", 600, 1200), ("d", 2200, 2800), ("j", 0, 600), ("k", 600, 1200),
+  ("j", 2200, 2800), ("down", 0, 600), ("right", 600, 1200), ("down", 2200, 2800),
+]
+
+test "a good copy is heard out after a false start, on other keys or on its first ones" {
+  tapped: List<Text> = each(["s", "h", "left"], ["d", "j", "down"])
+  rough: List<Hold> = [("f", 1500, 2300), ("k", 1500, 2300), ("right", 1500, 2300)]
+    + in_unison(1000, 1500)
+    + in_unison(3300, 3900)
+  tab = open_kept("Out and back", out_and_back)
+  expect_end(tab, tapped.map(key => (key, 0, 200)) + rough, 4700)
+  expect tab.texts(css(".timing")) == List.filled(3, "On time")
+  expect tab.count(css(".missed")) == 0
 }
