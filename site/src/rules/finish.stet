@@ -138,3 +138,22 @@ pub proof fn a_copy_is_not_finished_early(
   // This entry and pace are among those that `may_be_midway` looks for.
   prove is_partial_copy(example, sung, part, came_in, stretch)
 }
+
+// Nor is someone who has played the first `reached` of their keys in any rhythm, and has more to
+// come, after a false start of `fumbled` notes that kept off their last key.
+pub proof fn a_rough_copy_is_not_finished_early(
+  example: [Pose],
+  sung: [Pose],
+  part: Part,
+  latest_start: Int,
+  fumbled: Size,
+  reached: Size,
+) {
+  spec (written, made) = (notes(example, part), notes(sung, part))
+
+  require reached < written.size, made.size == fumbled + reached
+  require every i in 0..fumbled { made[i].step != written[written.size - 1].step }
+  require every i in 0..reached { made[fumbled + i].step == written[i].step }
+
+  claim not has_finished(example, sung, part, latest_start)
+}

@@ -276,6 +276,37 @@ test "whoever copies a part is heard out, whatever they pressed right up to its 
   }
 }
 
+// The right keys in the right order. Each pose lasts from half as long as it should to twice as
+// long.
+fn roughly(example: Phrase, lengths: [u8; 7]) -> Phrase {
+  var sung = List<Pose>(), beat = 0, from = 0
+  for tick, pose in example {
+    if example.get(tick + 1) == pose { continue }
+    sung += List.filled((tick + 1 - from) * (200 - Int(lengths[beat]) % 151) / 100, pose)
+    (beat, from) = (beat + 1, tick + 1)
+  }
+
+  sung
+}
+
+test "the right keys are heard out in any rhythm, after a false start that keeps off the last one" (
+  seed: u64,
+  fumbles: List<(Pose, u8)>,
+  lengths: [u8; 7],
+) {
+  set_time_limit(120s)
+  example = drawn_card(seed)
+  copied = roughly(example, lengths)
+  for part in Part.all {
+    last_key = notes(example, part).last()?.step
+    first = copied.find_where(pose => pose.of(part) != rest) else panic("every part has a note")
+    before = improvise(fumbles)
+      .first_items(run_up + example.size + 19)
+      .map(pose => if pose.of(part) == last_key { still } else { pose })
+    expect is_part_heard_out(example, before + copied[first..], part)
+  }
+}
+
 test "a kept card that ends on new keys ends 0.8 seconds after any copy, with a wrong key or not" (
   poses: List<(Pose, u8, Bool)>,
   slowness: u8,
