@@ -1,8 +1,8 @@
 // Whether a person has plainly finished their part of a take.
 import ./accuracy { mark }
 import ./alignment { Stretch }
-import ./parts { Part, Pose, rest }
-import ./phrase { level_at, notes }
+import ./parts { Part, Pose, Step, rest }
+import ./phrase { Note, level_at, notes }
 import ./take { slowest }
 
 // `latest_start` is the first tick of the take at which it's too late to come in.
@@ -10,24 +10,55 @@ pub fn has_finished(example: [Pose], sung: [Pose], part: Part, latest_start: Int
   has_played_last_note(example, sung, part) and not may_be_midway(example, sung, part, latest_start)
 }
 
-// Notes are counted and not compared, so a wrong key on the way is as good as the right one.
+// Only the last key is looked for, so a wrong key in place of another is as good as the right one.
 fn has_played_last_note(example: [Pose], sung: [Pose], part: Part) -> Bool {
-  // Nobody is done without playing the last key. Whoever plays it as the last note or later is,
-  // whatever they played before it or after.
+  // Nobody is done without playing the last key. Whoever ends with all of the part's keys is.
   spec written = notes(example, part)
   spec made = notes(sung, part)
   claim if result and written.last() is some(note) { sung.any(pose => pose.of(part) == note.step) }
-  claim if written.last() is some(note) {
+  claim if ends_with_keys(made, made.size - written.size, written) { result }
+
+  // If the part has that key just once, so is whoever plays it as the last note or later, whatever
+  // they played before it or after.
+  claim if written.last() is some(note)
+      and written[..written.size - 1].all(other => other.step != note.step) {
     every i in written.size - 1..made.size { result or made[i].step != note.step }
   }
 
   (asked, played) = (notes(example, part), notes(sung, part))
   last = asked.last() else return true
 
-  // The last key may also come earlier in the part, or be hit by mistake in place of the first.
-  earlier = asked[..asked.size - 1].find_last_where(note => note.step == last.step)
-  needed = if asked.size == 1 { 0 } else { (earlier else 0) + 1 }
+  // Where the key also comes earlier, a false start can make that note look like the last. So the
+  // key's own presses are counted too, and another key after them may be the copy going on.
+  if asked[..asked.size - 1].find_last_where(note => note.step == last.step) is some(earlier) {
+    proof presses_add_up(played, played.size - asked.size, asked, last.step)
+    return played.size > earlier + 1
+      and presses(played, last.step) >= presses(asked, last.step)
+      and played[played.size - 1].step == last.step
+  }
+
+  // It may be hit by mistake in place of the first key.
+  needed = if asked.size == 1 { 0 } else { 1 }
   played.size > needed and played[needed..].any(note => note.step == last.step)
+}
+
+fn presses(among: [Note], step: Step) -> Int { among.count(note => note.step == step) }
+
+// `played` has the keys of `asked`, from its note `from` to its end.
+spec fn ends_with_keys(played: [Note], from: Int, asked: [Note]) -> Bool {
+  from >= 0
+    and played.size == from + asked.size
+    and (every i, note in asked { played[from + i].step == note.step })
+}
+
+proof fn presses_add_up(played: [Note], from: Int, asked: [Note], step: Step) {
+  claim if ends_with_keys(played, from, asked) {
+    presses(played, step) == presses(played[..from], step) + presses(asked, step)
+  }
+
+  if ends_with_keys(played, from, asked) and asked.size > 0 {
+    presses_add_up(played[..played.size - 1], from, asked[..asked.size - 1], step)
+  }
 }
 
 // Whether the latest notes could be a copy that has more to come. Counting notes can't tell, since
@@ -156,4 +187,8 @@ pub proof fn a_rough_copy_is_not_finished_early(
   require every i in 0..reached { made[fumbled + i].step == written[i].step }
 
   claim not has_finished(example, sung, part, latest_start)
+
+  last_key = written[written.size - 1].step
+  presses_add_up(made, fumbled, written[..reached], last_key)
+  prove presses(made, last_key) < presses(written, last_key)
 }

@@ -32,7 +32,13 @@ test "someone who stays on one key through three notes still gets to the end" {
 
 test "the last key doesn't count where the part has it earlier" {
   expect not gets_to_the_end([2, 2, 2], [2, 2]) and not gets_to_the_end([1, 2, 2], [3, 2])
-  expect gets_to_the_end([2, 2, 2], [2, 2, 2]) and gets_to_the_end([2, 2, 2], [2, 1, 2])
+  expect not gets_to_the_end([1, 2, 2], [2, 2])
+  expect gets_to_the_end([2, 2, 2], [2, 2, 2]) and gets_to_the_end([2, 1, 2], [2, 3, 2])
+}
+
+test "a last key that comes earlier too has to be played as often, and has to be the latest" {
+  expect not gets_to_the_end([2, 2, 2], [2, 1, 2]) and not gets_to_the_end([2, 2], [1, 2])
+  expect not gets_to_the_end([2, 3, 2], [2, 2, 3]) and gets_to_the_end([2, 3, 2], [2, 2, 3, 2])
 }
 
 // Breath plays `played` and then rests for 0.8 seconds. It has until 5 seconds to come in.
