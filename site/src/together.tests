@@ -1,7 +1,8 @@
 // Three people, who lead or lag only against each other.
 import test_tabs { BrowserTab, css, open_tab }
 import ./helpers {
-  Hold, Unplugged, bests, open_kept, perform, scores, shifted, status, stretched, whole_sigh,
+  Hold, Unplugged, bests, open_kept, perform, scores, shifted, sigh_breath, sigh_mouth, sigh_pitch,
+  status, stretched, whole_sigh,
 }
 import ./state/speaker { Loudspeaker }
 
@@ -104,4 +105,36 @@ test "two who are exact keep their stars, though the third lags into their note"
   expect scores(tab)
     == ["Breath 35 of 100 Lagged by 300 ms", "Pitch 100 of 100 On time", "Mouth 100 of 100 On time"]
   expect tab.count(css(".pitch .starred, .mouth .starred")) == 2
+}
+
+// The wrong key is the one that comes next, so it's held for two notes.
+test "a wrong key that goes down on time is missed, and didn't lead" {
+  (holds, row, score, headline): (List<Hold>, Int, Text, Text) = each(
+    (
+      sigh_breath + sigh_pitch + [("left", 0, 2640)],
+      2,
+      "Mouth 47 of 100 On time, missed 2",
+      "Still a little wooden. 247",
+    ),
+    (
+      [("d", 0, 1440), ("s", 1440, 2640)] + sigh_pitch + sigh_mouth,
+      0,
+      "Breath 75 of 100 On time, missed 2",
+      "Nearly breathing. 275",
+    ),
+  )
+  tab = open_tab("/")
+  perform(tab, holds)
+  expect scores(tab)[row] == score
+  expect status(tab) == "{headline} of 300 points."
+}
+
+test "the right keys led, even if one goes down just when the one before it was due" {
+  breath: List<Hold> = [("f", 0, 560), ("d", 960, 1440), ("f", 1440, 2160)]
+  mouth: List<Hold> = [("down", 0, 960), ("left", 960, 2160)]
+  tab = open_tab("/")
+  tab.click("Gasp")
+  perform(tab, breath + mouth + [("j", 480, 960), ("k", 960, 1680)])
+  expect scores(tab)
+    == ["Breath 100 of 100 On time", "Pitch 22 of 100 Led by 480 ms", "Mouth 100 of 100 On time"]
 }
