@@ -38,6 +38,22 @@ pub fn answers(cues: [Cue], alignment: Alignment) -> List<Answer> {
     }
   }
 
+  // A key that goes down within 60 ms of a missed note isn't early or late for another, unless it
+  // was also pressed in time for that one.
+  claim every answer in result {
+    every skipped in cues {
+      if answer.asked.gesture is :press(_)
+          and skipped.asked.gesture is :press(_)
+          and not result.any(other => other.asked == skipped.asked)
+          and (answer.tick - alignment.take_tick(skipped.asked.tick)).abs() <= 3 {
+        any cue in cues {
+          cue.asked == answer.asked
+            and cue.made.any(tick => (tick - alignment.take_tick(cue.asked.tick)).abs() <= 3)
+        }
+      }
+    }
+  }
+
   // Someone who makes just the moves that are written, each on its tick, is never late or early.
   claim if cues.all(cue => is_copied(cue, alignment.start)) and alignment.stretch == 100 {
     result.all(answer => answer.late_ms == 0)

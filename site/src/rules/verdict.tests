@@ -1,8 +1,8 @@
 import ./alignment { Stretch, as_counted }
 import ./cards { Card, Tempo }
 import ./helpers { Held, drawn_card, imitate, on_time, phrase_of, sing, three_people }
-import ./parts { Cast, Level, Pose, Step, still }
-import ./phrase { Phrase, level_at }
+import ./parts { Cast, Level, Pose, Step, steps, still }
+import ./phrase { Note, Phrase, level_at, notes }
 
 const sigh = Card.sigh.example(:natural)
 
@@ -402,4 +402,42 @@ test "two who agree only as closely as people do still outvote the third" {
   verdict = Verdict(sing(phrase_of(relay), imitate(phrase_of(sung))))
   expect is_blameless(verdict, :pitch) and is_blameless(verdict, :mouth)
   expect verdict.timing(:breath) is :lagged(_)
+}
+
+// The take is exact, but for another key in place of this note. It goes down `late` ticks late.
+fn expect_only_missed(example: Phrase, part: Part, note: Note, step: Step, late: Int, cast: Cast) {
+  var phrase = imitate(example)
+  for tick in note.from..note.to { phrase[run_up + tick].of(part) = 0 }
+  for tick in note.from + late..note.to { phrase[run_up + tick].of(part) = step }
+  verdict = Verdict(sing(example, phrase, cast))
+  expect verdict.points(part) < 100 and verdict.ribbons.of(part).missed.has(note.from)
+  expect Part.all.all(seat => verdict.timing(seat) is :on_time | :unanswered)
+}
+
+test "any one wrong key on the nine costs points and is missed, and nobody led or lagged" {
+  example = Card.all[each(0..9)].example(:natural)
+  for part in Part.all {
+    for note in notes(example, part) {
+      for step in steps.filter(other => other != note.step) {
+        expect_only_missed(example, part, note, step, 0, three_people)
+      }
+    }
+  }
+}
+
+test "a wrong key within 60 ms is only missed on any card, beside the page or not" (
+  seed: u64,
+  part: Part,
+  others: Cast,
+  index: u8,
+  late: u8,
+) {
+  set_time_limit(120s)
+  example = drawn_card(seed)
+  cast = trio(seat => if seat == part { Player.person } else { others.of(seat) })
+  asked = notes(example, part)
+  note = asked[Int(index) % asked.size]
+  for step in steps.filter(other => other != note.step) {
+    expect_only_missed(example, part, note, step, (Int(late) + 3) % 7 - 3, cast)
+  }
 }
