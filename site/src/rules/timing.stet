@@ -59,6 +59,51 @@ pub fn answers(cues: [Cue], alignment: Alignment) -> List<Answer> {
     result.all(answer => answer.late_ms == 0)
   }
 
+  // Taking a key for a wrong one leaves its own note unplayed, so the next key may be wrong too.
+  var given = pair_in_order(cues, alignment)
+  spec paired = given
+  while given.find_where(answer => is_wrong_key(answer, given, cues, alignment)) is some(i) {
+    invariant every answer in given { paired.has(answer) }
+    invariant every cue in cues {
+      if cue.made.has(alignment.take_tick(cue.asked.tick)) {
+        given.any(answer => answer.asked == cue.asked)
+      }
+    }
+
+    given.remove(i)
+  }
+
+  given
+}
+
+// A key that goes down this near to an unplayed note is taken to be in its place. It's half of the
+// shortest note, since a wrong key is no better timed than a right one.
+const wrong_key_reach = 6
+
+// Whether a key went down in place of a note that was never played, and not in time for its own.
+fn is_wrong_key(answer: Answer, given: [Answer], cues: [Cue], alignment: Alignment) -> Bool {
+  own_due = alignment.take_tick(answer.asked.tick)
+  answer.asked.gesture is :press(_)
+    and not cues.any(
+      cue => cue.asked == answer.asked and cue.made.any(tick => (tick - own_due).abs() <= grace)
+    )
+    and cues.any(
+      cue => cue.asked.gesture is :press(_)
+        and (answer.tick - alignment.take_tick(cue.asked.tick)).abs() <= wrong_key_reach
+        and not given.any(other => other.asked == cue.asked)
+    )
+}
+
+// Finds a move for each cue that has one.
+fn pair_in_order(cues: [Cue], alignment: Alignment) -> List<Answer> {
+  claim every first in result {
+    every second in result {
+      if alignment.take_tick(first.asked.tick) < alignment.take_tick(second.asked.tick) {
+        first.tick <= second.tick
+      }
+    }
+  }
+
   paired = cues.filter_map(cue => answer_to(cue, try answering_tick(cue, alignment), alignment))
   if is_in_order(paired, alignment) { return paired }
 

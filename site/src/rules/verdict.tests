@@ -441,3 +441,27 @@ test "a wrong key within 60 ms is only missed on any card, beside the page or no
     expect_only_missed(example, part, note, step, (Int(late) + 3) % 7 - 3, cast)
   }
 }
+
+// Two are exact on the sigh, and Breath plays these keys.
+fn sigh_with_breath(keys: [Held]) -> Verdict {
+  var sung = sigh.map(pose => Trio { ..pose, breath: 0 })
+  for tick, pose in phrase_of(keys) { sung[tick].breath = pose.breath }
+  Verdict(sing(sigh, imitate(sung)))
+}
+
+test "a key is in place of an unplayed note if it's within 120 ms, and else it's early for its own" {
+  expect sigh_with_breath([(:breath, 2, 120, 1440), (:breath, 1, 1440, 2640)]).timing(:breath)
+    == :on_time
+  expect sigh_with_breath([(:breath, 2, 140, 1440), (:breath, 1, 1440, 2640)]).timing(:breath)
+    == :led(193)
+}
+
+test "someone who's a key too low for two notes didn't lead with either" {
+  verdict = sigh_with_breath([(:breath, 2, 0, 720), (:breath, 1, 720, 2640)])
+  expect verdict.timing(:breath) == :on_time and verdict.ribbons.breath.missed == [0, 36, 72]
+}
+
+test "nor did someone lag who plays their first key in place of their second" {
+  verdict = sigh_with_breath([(:breath, 3, 720, 1440), (:breath, 1, 1440, 2640)])
+  expect verdict.timing(:breath) == :on_time and verdict.ribbons.breath.missed == [0, 36]
+}
