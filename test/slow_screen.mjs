@@ -2,18 +2,7 @@
 // Plays a take between the frames of a slow screen. A page test can't, since it draws a frame at
 // the end of every wait.
 import assert from "node:assert/strict";
-import { runTests, until } from "./support/chromium.mjs";
-
-// This runs in the page, and lets the test say when each frame and each key comes.
-function holdTheClock() {
-  const waiting = [];
-  window.requestAnimationFrame = callback => waiting.push(callback);
-  window.happen = ({ time, type, code }) => {
-    if (type === "frame") return waiting.splice(0).forEach(callback => callback(time));
-    const event = new KeyboardEvent(type, { code, key: code, bubbles: true });
-    document.activeElement.dispatchEvent(Object.defineProperty(event, "timeStamp", { value: time }));
-  };
-}
+import { holdTheClock, runTests, until } from "./support/chromium.mjs";
 
 // The sigh, in milliseconds after the count. Mouth comes in 140 late, and lets go 220 late.
 const holds = [

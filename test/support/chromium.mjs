@@ -20,6 +20,17 @@ export async function until(what, read, isRight = Boolean) {
   }
 }
 
+// This runs in the page, and lets the test say when each frame and each key comes.
+export function holdTheClock() {
+  const waiting = [];
+  window.requestAnimationFrame = callback => waiting.push(callback);
+  window.happen = ({ time, type, code }) => {
+    if (type === "frame") return waiting.splice(0).forEach(callback => callback(time));
+    const event = new KeyboardEvent(type, { code, key: code, bubbles: true });
+    document.activeElement.dispatchEvent(Object.defineProperty(event, "timeStamp", { value: time }));
+  };
+}
+
 function serve(folder) {
   const types = { ".html": "text/html", ".js": "text/javascript", ".svg": "image/svg+xml" };
   return http.createServer((request, response) => {
@@ -70,7 +81,7 @@ class Tab {
   // Runs a function in the page. Unlike a key or a click, this doesn't allow it to make sound.
   async run(code, ...args) {
     const expression = `(${code})(...${JSON.stringify(args)})`;
-    const { result, exceptionDetails } = await this.send("Runtime.evaluate", { expression, returnByValue: true });
+    const { result, exceptionDetails } = await this.send("Runtime.evaluate", { expression, returnByValue: true, awaitPromise: true });
     if (exceptionDetails) throw new Error(result.description);
     return result.value;
   }
@@ -81,6 +92,20 @@ class Tab {
 
   resize(width, height) {
     return this.send("Emulation.setDeviceMetricsOverride", { width, height, deviceScaleFactor: 1, mobile: true });
+  }
+
+  // How light each pixel in a box is, from 0 to 255, as a list of rows.
+  async lightness({ x, y, width, height }) {
+    const { data } = await this.send("Page.captureScreenshot", { clip: { x, y, width, height, scale: 1 } });
+    return this.run(async png => {
+      const picture = await createImageBitmap(new Blob([Uint8Array.from(atob(png), char => char.charCodeAt(0))]));
+      const canvas = new OffscreenCanvas(picture.width, picture.height).getContext("2d");
+      canvas.drawImage(picture, 0, 0);
+      const rgba = canvas.getImageData(0, 0, picture.width, picture.height).data;
+      const at = i => 0.3 * rgba[i] + 0.6 * rgba[i + 1] + 0.1 * rgba[i + 2];
+      return Array.from({ length: picture.height }, (_, row) =>
+        Array.from({ length: picture.width }, (_, column) => at(4 * (row * picture.width + column))));
+    }, data);
   }
 
   async #keys(type, names) {

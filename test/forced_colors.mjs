@@ -1,0 +1,87 @@
+#!/usr/bin/env node
+// Looks at the page's pixels with forced colors, as in Windows' high contrast.
+import assert from "node:assert/strict";
+import { holdTheClock, runTests, until } from "./support/chromium.mjs";
+
+// The sigh, in milliseconds after the count. Mouth is 200 late throughout.
+const holds = [
+  ["KeyF", 0, 720], ["KeyD", 720, 1440], ["KeyS", 1440, 2640],
+  ["KeyK", 0, 720], ["KeyJ", 720, 1440], ["KeyH", 1440, 2160],
+  ["ArrowDown", 200, 1640], ["ArrowLeft", 1640, 2840],
+];
+
+// Plays that take, presses Listen, and stops the clock partway through the example.
+async function openListening(open, scheme) {
+  const tab = await open(holdTheClock);
+  const features = [{ name: "forced-colors", value: "active" }, { name: "prefers-color-scheme", value: scheme }];
+  await tab.send("Emulation.setEmulatedMedia", { features });
+  const happen = event => tab.run(it => window.happen(it), event);
+  await happen({ type: "frame", time: 1000 });
+  await tab.click("Your turn");
+  const keys = holds.flatMap(([code, from, to]) => [
+    { type: "keydown", code, time: 2800 + from },
+    { type: "keyup", code, time: 2800 + to },
+  ]);
+  for (const key of keys.sort((a, b) => a.time - b.time)) await happen(key);
+  await happen({ type: "frame", time: 9000 });
+  await until("the marks", () => tab.texts(".mark"), found => found.length > 0);
+  await tab.click("Listen");
+  await happen({ type: "frame", time: 10_400 });
+  await until("the line", () => tab.texts(".pen"), found => found.length > 0);
+  await settle(tab);
+  return tab;
+}
+
+function settle(tab) {
+  return tab.run(() => document.getAnimations().forEach(animation => animation.cancel()));
+}
+
+function boxes(tab, selector) {
+  return tab.run(css => [...document.querySelectorAll(css)].map(element => element.getBoundingClientRect().toJSON()), selector);
+}
+
+const square = (x, y, size) => ({ x: Math.round(x - size / 2), y: Math.round(y - size / 2), width: size, height: size });
+
+const tests = {};
+for (const [scheme, background] of [["light", 255], ["dark", 0]]) {
+  const isPlain = lightness => Math.abs(lightness - background) > 128;
+  const isFilled = async (tab, box) => (await tab.lightness(box)).flat().every(isPlain);
+
+  tests[`on ${scheme}, the line, the dots and the arrows show`] = async open => {
+    const tab = await openListening(open, scheme);
+    const [[sheet], [pen]] = [await boxes(tab, ".sheet"), await boxes(tab, ".pen")];
+    const line = { x: Math.floor(pen.x + pen.width / 2), y: Math.round(sheet.y), width: 1, height: Math.round(sheet.height) - 12 };
+    assert.ok(await isFilled(tab, line), "the line has a gap");
+
+    const dots = await boxes(tab, ".breath .met, .pitch .met"), arrows = await boxes(tab, ".mouth .late");
+    assert.deepEqual([dots.length, arrows.length], [8, 3]);
+    for (const { x, y } of dots) assert.ok(await isFilled(tab, square(x, y + 1, 4)), "a dot is missing");
+    for (const { x, y, right } of arrows) {
+      assert.ok(await isFilled(tab, square(x + 5, y + 1, 1)), "an arrow's line is missing");
+      assert.ok(await isFilled(tab, square(right - 5, y + 1, 3)), "an arrow's head is missing");
+    }
+  };
+
+  tests[`on ${scheme}, a star is solid if it's earned, and else an outline`] = async open => {
+    const tab = await openListening(open, scheme);
+    await tab.click("Question");
+    await until("the card to be chosen", () => tab.texts(".deck [aria-pressed=true]"), ([card]) => card.startsWith("Question"));
+    await settle(tab);
+
+    async function looks(card) {
+      const found = [];
+      for (const star of await boxes(tab, `.deck [aria-label=${card}] .stars span`)) {
+        const isSolid = await isFilled(tab, square(star.x + star.width / 2, star.y + star.height / 2, 2));
+        const isShown = (await tab.lightness(star)).flat().some(lightness => Math.abs(lightness - background) > 64);
+        found.push(isSolid ? "solid" : isShown ? "outline" : "gone");
+      }
+
+      return found;
+    }
+
+    assert.deepEqual(await looks("Sigh"), ["solid", "solid", "outline"]);
+    assert.deepEqual(await looks("Wow"), ["outline", "outline", "outline"]);
+  };
+}
+
+await runTests(tests);
