@@ -42,6 +42,18 @@ function boxes(tab, selector) {
 
 const square = (x, y, size) => ({ x: Math.round(x - size / 2), y: Math.round(y - size / 2), width: size, height: size });
 
+// Whether the picture around an element changes plainly when `flip` is run on it. A second flip undoes the first.
+async function isChangedBy(tab, selector, index, flip) {
+  const box = (await boxes(tab, selector))[index];
+  const around = { x: Math.round(box.x) - 5, y: Math.round(box.y) - 5, width: Math.round(box.width) + 10, height: Math.round(box.height) + 10 };
+  const run = () => tab.run(`(css, i) => { (${flip})(document.querySelectorAll(css)[i]) }`, selector, index);
+  const before = (await tab.lightness(around)).flat();
+  await run();
+  const after = (await tab.lightness(around)).flat();
+  await run();
+  return before.filter((lightness, i) => Math.abs(lightness - after[i]) > 128).length >= 8;
+}
+
 const tests = {};
 for (const [scheme, background] of [["light", 255], ["dark", 0]]) {
   const isPlain = lightness => Math.abs(lightness - background) > 128;
@@ -81,6 +93,25 @@ for (const [scheme, background] of [["light", 255], ["dark", 0]]) {
 
     assert.deepEqual(await looks("Sigh"), ["solid", "solid", "outline"]);
     assert.deepEqual(await looks("Wow"), ["outline", "outline", "outline"]);
+  };
+
+  // The browser takes away backgrounds, shadows and colors, so nothing may be shown by those alone.
+  tests[`on ${scheme}, every shape on the sheet shows, and so does all that a card has earned`] = async open => {
+    const tab = await openListening(open, scheme);
+    const unseen = [];
+    async function check(selector, flip) {
+      const names = await tab.run(css => [...document.querySelectorAll(css)].map(element => element.classList[0]), selector);
+      assert.ok(names.length > 0, `nothing matches ${selector}`);
+      for (const [i, name] of names.entries()) {
+        if (!await isChangedBy(tab, selector, i, flip)) unseen.push(`${name} in ${selector}`);
+      }
+    }
+
+    await check(".sheet :is(div, span):empty", element => element.style.opacity = element.style.opacity ? "" : "0");
+    await check(".deck [aria-label=Wow] .stars span", element => element.classList.toggle("earned"));
+    await check(".deck [aria-label=Wow]", element => element.classList.toggle("alive"));
+    await check(".points", element => element.classList.toggle("starred"));
+    assert.deepEqual([...new Set(unseen)], []);
   };
 }
 
