@@ -49,3 +49,10 @@ button.alive { box-shadow: inset 0 0 0 2px var(--pitch) }
   .maker { flex: none; width: 2.9rem; padding: 0.1rem; line-height: 1 }
   .stars { font-size: 0.65rem }
 }
+
+/* Forced colors take away shadows, and give all text one color, so shapes tell what's been earned. */
+@media (forced-colors: active) {
+  button.alive { border-width: 3px }
+  .stars, [aria-pressed="true"] .stars { color: inherit }
+  .stars span:not(.earned) { -webkit-text-fill-color: transparent; -webkit-text-stroke-width: 0.06em; forced-color-adjust: preserve-parent-color }
+}

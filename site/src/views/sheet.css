@@ -115,3 +115,8 @@ svg { position: absolute; inset: 0; width: 100%; height: 100%; overflow: visible
   .mark small { display: block; top: 0.25rem }
   .count { top: calc(50% - 2rem); width: 3rem; margin-left: -1.5rem; font-size: 2rem; line-height: 3rem }
 }
+
+/* Forced colors paint over any background that isn't one of the system's own colors. */
+@media (forced-colors: active) {
+  .pen, .mark, .mark::before { background: CanvasText }
+}
