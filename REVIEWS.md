@@ -1,5 +1,7 @@
 # Reviews
 
+Bugs 1, 2, 5 and 6 have since been fixed, and so has the gap about a wrong key being called leading.
+
 ## 2027-01-09, of 82a834e
 
 I played the built page in Chromium, with the frames and keys on a clock that I held. "Before" is

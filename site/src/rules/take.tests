@@ -343,13 +343,15 @@ test "a copy of any of the nine but Gasp ends 0.8 seconds after it, however late
 
 // Breath's last note is on its first key, and at these paces the rest after that would last 0.8 s.
 test "a slow copy of Gasp can be a fresh start, and gets the whole wait" {
-  (tempo, stretch, silence) = each(
-    (Tempo.natural, 150, 40),
-    (Tempo.natural, 160, 60),
-    (Tempo.slow, 110, 80),
-    (Tempo.slow, 170, 40),
+  (tempo, late, stretch, silence) = each(
+    (Tempo.natural, 0, 150, 40),
+    (Tempo.natural, 0, 160, 60),
+    (Tempo.natural, -30, 197, 60),
+    (Tempo.slow, 0, 110, 80),
+    (Tempo.slow, 0, 170, 40),
+    (Tempo.slow, -30, 185, 80),
   )
   example = Card.gasp.example(tempo)
-  phrase = imitate(example, stretch: stretch)
+  phrase = imitate(example, trio(_ => late), stretch)
   expect sing(example, phrase).sung.size == last_key_up(phrase) + silence
 }
