@@ -123,11 +123,7 @@ fn distance(alignment: Alignment, cue: Cue) -> Int {
 
   due = alignment.take_tick(cue.asked.tick)
   var nearest = reach
-  for done, tick in cue.made {
-    invariant if cue.made[..done].has(due) { nearest == 0 }
-
-    nearest = min(nearest, (tick - due).abs())
-  }
+  for tick in cue.made { nearest = min(nearest, (tick - due).abs()) }
 
   nearest
 }

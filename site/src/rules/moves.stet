@@ -35,14 +35,7 @@ proof fn notes_move_in_order(played: [Note]) {
 
   claim is_in_order(played.flat_map(ends))
 
-  if played.last() is some(last) {
-    earlier = played[..played.size - 1]
-    notes_move_in_order(earlier)
-    prove played.flat_map(ends) == earlier.flat_map(ends) + ends(last)
-    prove every move in earlier.flat_map(ends) {
-      move.tick < last.from or (move.tick == last.from and move.gesture is :release(_))
-    }
-  }
+  if played.size > 0 { notes_move_in_order(played[..played.size - 1]) }
 }
 
 spec fn is_in_order(among: [Move]) -> Bool {

@@ -46,7 +46,6 @@ pub proof fn two_exact_players_are_blameless(
   claim Verdict(attempt).points(part) == 100
   claim Verdict(attempt).timing(part) == :on_time
 
-  prove sung.size > run_up + example.size
   keeps_its_notes(card.draft, tempo, part)
   meets_every_cue(example, sung, part)
   meets_every_cue(example, sung, partner)
