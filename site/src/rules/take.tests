@@ -355,3 +355,13 @@ test "a slow copy of Gasp can be a fresh start, and gets the whole wait" {
   phrase = imitate(example, trio(_ => late), stretch)
   expect sing(example, phrase).sung.size == last_key_up(phrase) + silence
 }
+
+// Mouth comes in just by the limit. Pitch's part opens with a rest, so their first note is after
+// it.
+test "three who start afresh by the limit are heard out, though one's first note is later" {
+  example = phrase_of([
+    (:mouth, 1, 0, 360), (:breath, 1, 360, 720), (:pitch, 1, 360, 720), (:pitch, 1, 1120, 1500),
+  ])
+  hurried = imitate(example, stretch: 50)[..run_up + example.size + 19]
+  expect is_heard_out(example, hurried + imitate(example, stretch: 200)[run_up..])
+}
