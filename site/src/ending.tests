@@ -117,10 +117,11 @@ const latecomer: List<Hold> = [
   ("d", 1000, 2000), ("d", 3000, 3600), ("j", 0, 2000), ("down", 0, 2000),
 ]
 
+// Breath's last note could also be the first of a fresh copy, so this gets the longer wait.
 test "an exact copy is heard out after a false start in its opening rest" {
   (tap, breath_points): (Hold, Text) = each((("s", 500, 700), "91"), (("d", 0, 300), "88"))
   tab = open_kept("Latecomer", latecomer)
-  expect_end(tab, stretched(latecomer, 150) + [tap], 6200)
+  expect_end(tab, stretched(latecomer, 150) + [tap], 7800)
   expect points(tab) == [breath_points, "100", "100"]
 }
 

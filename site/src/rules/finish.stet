@@ -5,7 +5,8 @@ import ./parts { Part, Pose, Step, rest }
 import ./phrase { Note, level_at, notes }
 import ./take { slowest }
 
-// `latest_start` is the first tick of the take at which it's too late to come in.
+// `latest_start` is the first tick of the take at which it's too late to start a copy. A part that
+// opens with a rest may come in after it, since someone else has kept the take going.
 pub fn has_finished(example: [Pose], sung: [Pose], part: Part, latest_start: Int) -> Bool {
   has_played_last_note(example, sung, part) and not may_be_midway(example, sung, part, latest_start)
 }
@@ -62,11 +63,11 @@ proof fn presses_add_up(played: [Note], from: Int, asked: [Note], step: Step) {
 }
 
 // Whether the latest notes could be a copy that has more to come. Counting notes can't tell, since
-// those of a false start are counted too. A copy begins at its first note, whatever came before.
+// those of a false start are counted too. What came before a copy's first note doesn't matter.
 fn may_be_midway(example: [Pose], sung: [Pose], part: Part, latest_start: Int) -> Bool {
   claim every pace in 50..=200 {
-    every from in 0..latest_start {
-      if is_partial_copy(example, sung, part, from, pace) { result }
+    every from in 0..sung.size {
+      if is_partial_copy(example, sung, part, latest_start, from, pace) { result }
     }
   }
 
@@ -75,15 +76,19 @@ fn may_be_midway(example: [Pose], sung: [Pose], part: Part, latest_start: Int) -
   last_held = sung.find_last_where(pose => pose.of(part) != rest) else return false
   for stretch in 50..=100 * slowest {
     invariant every pace in 50..stretch {
-      every from in 0..latest_start { not is_partial_copy(example, sung, part, from, pace) }
+      every from in 0..sung.size {
+        not is_partial_copy(example, sung, part, latest_start, from, pace)
+      }
     }
 
-    for came_in in 0..latest_start {
-      invariant every from in 0..came_in { not is_partial_copy(example, sung, part, from, stretch) }
+    for came_in in 0..sung.size {
+      invariant every from in 0..came_in {
+        not is_partial_copy(example, sung, part, latest_start, from, stretch)
+      }
 
       if level_at(sung, part, came_in) == rest { continue }
       start = came_in - (first * stretch).ceil_div(100)
-      if (sung.size - start) * 100 >= (last + 1) * stretch { continue }
+      if start >= latest_start or (sung.size - start) * 100 >= (last + 1) * stretch { continue }
       if follows(example, sung, part, start, came_in, stretch, last_held) { return true }
     }
   }
@@ -128,11 +133,12 @@ spec fn is_copy(
   }
 }
 
-// A copy whose first note was sung at `came_in`, and whose last isn't over.
+// A copy that began in time, whose first note was sung at `came_in`, and whose last isn't over.
 spec fn is_partial_copy(
   example: [Pose],
   sung: [Pose],
   part: Part,
+  latest_start: Int,
   came_in: Int,
   stretch: Int,
 ) -> Bool {
@@ -140,6 +146,7 @@ spec fn is_partial_copy(
   last = example.find_last_where(pose => pose.of(part) != rest) else return false
   start = came_in - (first * stretch + 99) / 100
   is_copy(example, sung, part, start, came_in, stretch)
+    and start < latest_start
     and level_at(sung, part, came_in) != rest
     and (sung.size - start) * 100 < (last + 1) * stretch
 }
@@ -161,13 +168,13 @@ pub proof fn a_copy_is_not_finished_early(
   require 50 <= stretch <= 200
   require example.find_where(pose => pose.of(part) != rest) == first
   require is_copy(example, sung, part, start, came_in, stretch)
-  require came_in < latest_start, level_at(sung, part, came_in) != rest
+  require start < latest_start, level_at(sung, part, came_in) != rest
   require level_at(example, part, last) != rest, (sung.size - start) * 100 < (last + 1) * stretch
 
   claim not has_finished(example, sung, part, latest_start)
 
   // This entry and pace are among those that `may_be_midway` looks for.
-  prove is_partial_copy(example, sung, part, came_in, stretch)
+  prove is_partial_copy(example, sung, part, latest_start, came_in, stretch)
 }
 
 // Nor is someone who has played the first `reached` of their keys in any rhythm, and has more to
