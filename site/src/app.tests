@@ -1,6 +1,6 @@
 // Playing with the keys, and listening to the cards.
 import test_tabs { css, open_tab, wait }
-import ./helpers { Unplugged, heard, lit_keys }
+import ./helpers { Unplugged, heard, lit_keys, open_card }
 import ./state/speaker { Loudspeaker }
 
 with test_tabs, Loudspeaker = Unplugged {}
@@ -88,8 +88,7 @@ test "the puppet demonstrates the card, and the keys light up with it" {
 }
 
 test "the ribbons show the card's notes, with their keys" {
-  tab = open_tab("/")
-  tab.click("Gasp")
+  tab = open_card("Gasp")
   expect tab.texts(css(".breath .bar")) == ["F big", "D full", "F big"]
   expect tab.texts(css(".pitch .bar")) == ["J mid", "K high"]
   expect tab.texts(css(".mouth .bar")) == ["↓ ah", "← oo"]

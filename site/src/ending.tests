@@ -1,22 +1,14 @@
 // When a take's result is shown.
-import test_tabs { BrowserTab, css, open_tab, wait }
+import test_tabs { BrowserTab, css, wait }
 import ./helpers {
-  Hold, Unplugged, in_unison, open_kept, play, scores, shifted, status, stretched, whole_sigh,
+  Hold, Unplugged, in_unison, open_card, open_kept, play, scores, shifted, sneeze_breath,
+  sneeze_others, status, stretched, whole_sigh, whole_sneeze,
 }
 import ./state/speaker { Loudspeaker }
 
 with test_tabs, Loudspeaker = Unplugged {}
 
 const alive = "It's alive! 300 of 300 points."
-
-const sneeze_breath: List<Hold> = [("s", 0, 480), ("d", 880, 1360), ("f", 1840, 2720)]
-
-const sneeze_others: List<Hold> = [
-  ("h", 0, 480), ("j", 880, 1360), ("k", 2160, 2720), ("down", 0, 1360), ("right", 1840, 2160),
-  ("left", 2160, 2720),
-]
-
-const sneeze: List<Hold> = sneeze_breath + sneeze_others
 
 const uh_oh: List<Hold> = [
   ("d", 0, 480), ("d", 880, 1360), ("s", 1360, 2080), ("k", 0, 480), ("j", 880, 2080),
@@ -26,12 +18,6 @@ const uh_oh: List<Hold> = [
 const waiting: List<Hold> = [("s", 0, 600), ("f", 4000, 5000), ("h", 0, 600), ("k", 4000, 5000)]
 const waiting_mouth: List<Hold> = [("down", 0, 4000), ("right", 4000, 5000)]
 const wait_for_it: List<Hold> = waiting + waiting_mouth
-
-fn open_card(label: Str) -> BrowserTab {
-  tab = open_tab("/")
-  tab.click(label)
-  tab
-}
 
 fn open_wait_for_it() -> BrowserTab { open_kept("Wait for it", wait_for_it) }
 
@@ -49,7 +35,7 @@ fn points(tab: BrowserTab) -> List<Text> { scores(tab).map(score => score.words(
 
 test "an exact copy gets its result 0.8 seconds after its last key" {
   (label, holds, ms): (Text, List<Hold>, Int) =
-    each(("Sneeze", sneeze, 3520), ("Uh-oh", uh_oh, 2880), ("Sigh", whole_sigh, 3440))
+    each(("Sneeze", whole_sneeze, 3520), ("Uh-oh", uh_oh, 2880), ("Sigh", whole_sigh, 3440))
   tab = open_card(label)
   expect_end(tab, holds, ms)
   expect status(tab) == alive
@@ -58,7 +44,7 @@ test "an exact copy gets its result 0.8 seconds after its last key" {
 test "so does one with Slowly" {
   tab = open_card("Sneeze")
   tab.click("Slowly")
-  expect_end(tab, stretched(sneeze, 150), 4880)
+  expect_end(tab, stretched(whole_sneeze, 150), 4880)
   expect status(tab) == alive
 }
 
@@ -98,13 +84,13 @@ test "a wrong key in the middle doesn't hold up the result" {
 
 test "a key that goes down within the 0.8 seconds is part of the take" {
   tab = open_card("Sneeze")
-  expect_end(tab, sneeze + [("left", 3200, 3400)], 4200)
+  expect_end(tab, whole_sneeze + [("left", 3200, 3400)], 4200)
   expect points(tab) == ["100", "100", "91"]
 }
 
 test "a copy at double speed ends no sooner than any take can" {
   tab = open_card("Sneeze")
-  expect_end(tab, stretched(sneeze, 50), 3120)
+  expect_end(tab, stretched(whole_sneeze, 50), 3120)
   expect status(tab).starts_with(alive)
 }
 

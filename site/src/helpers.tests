@@ -41,6 +41,16 @@ pub const sigh_pitch: List<Hold> = [("k", 0, 720), ("j", 720, 1440), ("h", 1440,
 pub const sigh_mouth: List<Hold> = [("down", 0, 1440), ("left", 1440, 2640)]
 pub const whole_sigh: List<Hold> = sigh_breath + sigh_pitch + sigh_mouth
 
+// Breath's part of the sneeze, and the other two.
+pub const sneeze_breath: List<Hold> = [("s", 0, 480), ("d", 880, 1360), ("f", 1840, 2720)]
+
+pub const sneeze_others: List<Hold> = [
+  ("h", 0, 480), ("j", 880, 1360), ("k", 2160, 2720), ("down", 0, 1360), ("right", 1840, 2160),
+  ("left", 2160, 2720),
+]
+
+pub const whole_sneeze: List<Hold> = sneeze_breath + sneeze_others
+
 pub fn shifted(holds: [Hold], ms: Int) -> List<Hold> {
   holds.map(((key, from, to)) => (key, from + ms, to + ms))
 }
@@ -125,6 +135,13 @@ pub fn keep(tab: BrowserTab, name: Str) {
   tab.click("Keep it")
 }
 
+// Opens the page, and chooses one of the nine.
+pub fn open_card(label: Str) -> BrowserTab {
+  tab = open_tab("/")
+  tab.click(label)
+  tab
+}
+
 // Opens the page, and makes a card that has just these notes.
 pub fn open_kept(name: Str, holds: [Hold]) -> BrowserTab {
   tab = open_tab("/")
@@ -142,8 +159,12 @@ pub fn kept_cards(tab: BrowserTab) -> List<Text> {
 pub fn chosen_card(tab: BrowserTab) -> Text { tab.name_of(css(".deck [aria-pressed=true]")) }
 
 pub fn bests(tab: BrowserTab, card: Str) -> Text {
-  (tab.attribute(role(:button, card), "data-tip") else "").replace("Best so far: ", "")
+  tip = tab.attribute(role(:button, card), "data-tip") else panic("the card has no tip")
+  tip.strip_prefix("Best so far: ") else panic("the tip doesn't give the card's bests")
 }
+
+pub const no_points = "Breath 0, Pitch 0, Mouth 0"
+pub const all_points = "Breath 100, Pitch 100, Mouth 100. It came alive!"
 
 // Saves a card as an earlier visit would have. It lasts a second, and Pitch has its star.
 pub fn store_card(tab: BrowserTab, number: Int, name: Str) {

@@ -1,15 +1,12 @@
 // Keeping a draft, and playing the card that it becomes.
 import test_tabs { BrowserTab, css, open_tab, role, wait }
 import ./helpers {
-  Hold, Unplugged, bars, bests, chosen_card, heard, hmm, in_unison, keep, kept_cards, lit_keys,
-  perform, play, record, rough_hmm, status, store_card, whole_sigh,
+  Hold, Unplugged, all_points, bars, bests, chosen_card, heard, hmm, in_unison, keep, kept_cards,
+  lit_keys, no_points, perform, play, record, rough_hmm, status, store_card, whole_sigh,
 }
 import ./state/speaker { Loudspeaker }
 
 with test_tabs, Loudspeaker = Unplugged {}
-
-const no_points = "Breath 0, Pitch 0, Mouth 0"
-const all_points = "Breath 100, Pitch 100, Mouth 100. It came alive!"
 
 fn open_with_hmm() -> BrowserTab {
   tab = open_tab("/")

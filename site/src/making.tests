@@ -1,8 +1,8 @@
 // Recording a card, and its draft.
 import test_tabs { css, open_tab, wait }
 import ./helpers {
-  Hold, Unplugged, bars, heard, hmm, in_unison, ink_starts, lit_keys, pen_x, play, record,
-  rough_hmm, scores, status,
+  Hold, Unplugged, bars, bests, heard, hmm, in_unison, ink_starts, lit_keys, no_points, open_card,
+  pen_x, play, record, rough_hmm, scores, status,
 }
 import ./state/speaker { Loudspeaker }
 
@@ -22,7 +22,7 @@ test "a recording ends 1.2 seconds after its last key, and the puppet demonstrat
   expect lit_keys(tab) == ["full", "low", "oo"]
   wait(800ms)
   expect heard(tab) == "Not a sound" and scores(tab) == ["Breath", "Pitch", "Mouth"]
-  expect tab.attribute("Sigh", "data-tip") == "Best so far: Breath 0, Pitch 0, Mouth 0"
+  expect bests(tab, "Sigh") == no_points
 
   tab.click("Listen")
   wait(500ms)
@@ -118,8 +118,7 @@ test "whatever drops a take drops a recording, and leaves any earlier draft as i
 }
 
 test "Space records again, and a draft goes with Discard or when a card is chosen" {
-  tab = open_tab("/")
-  tab.click("Wow")
+  tab = open_card("Wow")
   record(tab, hmm)
   expect tab.texts(css(".cue-card h2")) == ["A new card"]
   expect tab.count(css(".deck [aria-pressed=true]")) == 0

@@ -1,8 +1,8 @@
 // Singing a card, and how it's judged and drawn.
 import test_tabs { becomes_true, css, open_tab, wait }
 import ./helpers {
-  Hold, Unplugged, heard, ink_starts, pen_x, perform, play, scores, shifted, sigh_breath,
-  sigh_mouth, sigh_pitch, status, whole_sigh,
+  Hold, Unplugged, heard, ink_starts, open_card, pen_x, perform, play, scores, shifted, sigh_breath,
+  sigh_mouth, sigh_pitch, status, stretched, whole_sigh, whole_sneeze,
 }
 import ./state/speaker { Loudspeaker }
 
@@ -48,7 +48,7 @@ test "a player who's early and then late is said neither to have led nor to have
 
 test "a slower sigh is lined up, and loses nothing" {
   tab = open_tab("/")
-  perform(tab, whole_sigh.map(((key, from, to)) => (key, from * 3 / 2, to * 3 / 2)))
+  perform(tab, stretched(whole_sigh, 150))
   expect status(tab) == "It's alive! 300 of 300 points. You took 50% longer, which is fine."
   expect tab.attribute(css(".mouth .ink"), "d")
     == "M 17.05 50 H 56.75 C 57.95 50 57.95 83 59.15 83 H 92.05"
@@ -57,7 +57,7 @@ test "a slower sigh is lined up, and loses nothing" {
 test "marks and crosses are drawn by the alignment too" {
   tab = open_tab("/")
   holds = [("f", 0, 720), ("s", 1440, 2640)] + sigh_pitch + shifted(sigh_mouth, 160)
-  perform(tab, shifted(holds.map(((key, from, to)) => (key, from * 3 / 2, to * 3 / 2)), 400))
+  perform(tab, shifted(stretched(holds, 150), 400))
 
   // The sheet is 30 + 140 + 14 ticks wide. Breath missed tick 36, and Mouth came in 8 after tick 0.
   expect tab.attribute(css(".breath .missed"), "style") == "left: 35.87%;"
@@ -92,14 +92,9 @@ test "every take's ribbons slide into place together, and only then get their ma
 }
 
 test "a sneeze at half speed that starts half a second late is heard to its end" {
-  tab = open_tab("/")
+  tab = open_card("Sneeze")
   tab.set_frame_rate(10)
-  tab.click("Sneeze")
-  breath: List<Hold> = [("s", 0, 480), ("d", 880, 1360), ("f", 1840, 2720)]
-  pitch: List<Hold> = [("h", 0, 480), ("j", 880, 1360), ("k", 2160, 2720)]
-  mouth: List<Hold> = [("down", 0, 1360), ("right", 1840, 2160), ("left", 2160, 2720)]
-  slowed = (breath + pitch + mouth).map(((key, from, to)) => (key, from * 2, to * 2))
-  perform(tab, shifted(slowed, 500))
+  perform(tab, shifted(stretched(whole_sneeze, 200), 500))
   expect status(tab) == "It's alive! 300 of 300 points. You took 100% longer, which is fine."
 }
 
@@ -174,7 +169,7 @@ test "a wrong key is a missed cue, and empty seats get an offer of help" {
 test "a faster sigh loses nothing, even on a screen that draws four frames a second" {
   tab = open_tab("/")
   tab.set_frame_rate(4)
-  perform(tab, whole_sigh.map(((key, from, to)) => (key, from / 2, to / 2)))
+  perform(tab, stretched(whole_sigh, 50))
   expect status(tab) == "It's alive! 300 of 300 points. You took 50% less time, which is fine."
 }
 
@@ -209,7 +204,7 @@ test "the line reaches each bar when it's due, in a demonstration and in a take"
 
 test "the line follows a replay at the pace that it was sung" {
   tab = open_tab("/")
-  perform(tab, whole_sigh.map(((key, from, to)) => (key, from / 2, to / 2)))
+  perform(tab, stretched(whole_sigh, 50))
   tab.click("Hear yours")
   wait(400ms + 370ms)
   expect pen_x(tab).is_near(37.5, 1.2)

@@ -47,7 +47,7 @@ test "with Slowly on, the page's seats keep the slow card's time" {
   tab.click("Slowly")
   tab.click("Page plays Breath")
   tab.click("Page plays Mouth")
-  perform(tab, sigh_pitch.map(((key, from, to)) => (key, from * 3 / 2, to * 3 / 2)))
+  perform(tab, stretched(sigh_pitch, 150))
   expect status(tab) == "Beautifully done. 100 of 100 points."
 }
 

@@ -1,8 +1,8 @@
 // The dialogs, and what's kept after a reload.
 import test_tabs { css, open_tab }
 import ./helpers {
-  Hold, Unplugged, heard, lit_keys, perform, shifted, sigh_breath, sigh_mouth, sigh_pitch, status,
-  whole_sigh,
+  Hold, Unplugged, bests, heard, lit_keys, no_points, open_card, perform, shifted, sigh_breath,
+  sigh_mouth, sigh_pitch, status, whole_sigh,
 }
 import ./state/speaker { Loudspeaker }
 
@@ -15,8 +15,8 @@ test "each part's best is kept after a reload, and the page adds nothing to it" 
   perform(tab, sigh_pitch + shifted(sigh_mouth, 240))
   perform(tab, [])
   tab.reload()
-  expect tab.attribute("Sigh", "data-tip") == "Best so far: Breath 0, Pitch 100, Mouth 80"
-  expect tab.attribute("Wow", "data-tip") == "Best so far: Breath 0, Pitch 0, Mouth 0"
+  expect bests(tab, "Sigh") == "Breath 0, Pitch 100, Mouth 80"
+  expect bests(tab, "Wow") == no_points
   expect tab.count(css(".earned")) == 1 and tab.count(css(".pitch.earned")) == 1
   expect tab.count(css(".alive")) == 0
 
@@ -84,13 +84,12 @@ test "saved data that's damaged is ignored" {
   tab.store(:local, "trophies", `{"sigh":{"breath":900}}`)
   tab.reload()
   expect tab.texts(css(".breath .keycap b")) == ["S", "D", "F"]
-  expect tab.attribute("Sigh", "data-tip") == "Best so far: Breath 0, Pitch 0, Mouth 0"
+  expect bests(tab, "Sigh") == no_points
 }
 
 test "points go to the card that was sung" {
-  tab = open_tab("/")
-  tab.click("Question")
+  tab = open_card("Question")
   perform(tab, [("s", 0, 560), ("d", 560, 2000)])
-  expect tab.attribute("Question", "data-tip") == "Best so far: Breath 100, Pitch 0, Mouth 0"
-  expect tab.attribute("Sigh", "data-tip") == "Best so far: Breath 0, Pitch 0, Mouth 0"
+  expect bests(tab, "Question") == "Breath 100, Pitch 0, Mouth 0"
+  expect bests(tab, "Sigh") == no_points
 }

@@ -1,8 +1,8 @@
 // Three people, who lead or lag only against each other.
 import test_tabs { BrowserTab, css, open_tab }
 import ./helpers {
-  Hold, Unplugged, bests, open_kept, perform, scores, shifted, sigh_breath, sigh_mouth, sigh_pitch,
-  status, stretched, whole_sigh,
+  Hold, Unplugged, bests, open_card, open_kept, perform, scores, shifted, sigh_breath, sigh_mouth,
+  sigh_pitch, status, stretched, whole_sigh,
 }
 import ./state/speaker { Loudspeaker }
 
@@ -14,8 +14,7 @@ const long_pitch: List<Hold> = [("j", 0, 560), ("h", 560, 1280), ("k", 1280, 260
 const long_mouth: List<Hold> = [("left", 0, 560), ("down", 560, 1280), ("right", 1280, 2600)]
 
 fn sing_question(holds: [Hold]) -> BrowserTab {
-  tab = open_tab("/")
-  tab.click("Question")
+  tab = open_card("Question")
   perform(tab, holds)
   tab
 }
@@ -71,8 +70,7 @@ test "a cue that only one player has counts against the card's rhythm, and not a
 }
 
 test "three who come in together didn't lead, just because two of them lift a key and press again" {
-  tab = open_tab("/")
-  tab.click("Laugh")
+  tab = open_card("Laugh")
 
   // Pitch and Mouth let go along with Breath at 520, though they should have held on.
   breath: List<Hold> = [("f", 0, 520), ("f", 1060, 1480), ("d", 1780, 2280)]
@@ -132,8 +130,7 @@ test "a wrong key that goes down on time is missed, and didn't lead" {
 test "the right keys led, even if one goes down just when the one before it was due" {
   breath: List<Hold> = [("f", 0, 560), ("d", 960, 1440), ("f", 1440, 2160)]
   mouth: List<Hold> = [("down", 0, 960), ("left", 960, 2160)]
-  tab = open_tab("/")
-  tab.click("Gasp")
+  tab = open_card("Gasp")
   perform(tab, breath + mouth + [("j", 480, 960), ("k", 960, 1680)])
   expect scores(tab)
     == ["Breath 100 of 100 On time", "Pitch 22 of 100 Led by 480 ms", "Mouth 100 of 100 On time"]
