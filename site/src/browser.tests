@@ -1,4 +1,4 @@
-// These run in Chromium, with the real loudspeaker.
+// The real loudspeaker, the mouse and the focus. These run in Chromium.
 import test_tabs { css, open_tab, role, wait }
 import ./rules/parts { Part, step_name, steps }
 
@@ -35,56 +35,9 @@ test "Slowly can be switched on and off again, by its switch, its label or the k
   }
 }
 
-test "on a phone, all three ribbons show above the keys" {
-  set_time_limit(120s)
-  tab = open_tab("/")
-  tab.resize(390, 800)
-  lanes = tab.bounding_box(css(".mouth .lanes"))
-  expect lanes.y + lanes.height <= tab.bounding_box(css(".seats")).y
-  expect not tab.overflows_horizontally(css("html"))
-}
-
 test "nothing that's done at random breaks the page" {
   set_time_limit(180s)
   open_tab("/").run_random_steps(40)
-}
-
-test "on a phone that's on its side, a tap on a key doesn't scroll the ribbons away" {
-  set_time_limit(120s)
-  tab = open_tab("/")
-  tab.resize(667, 331)
-  tab.scroll_by(css(".seats"), 0.0, 1000.0)
-  before = tab.bounding_box(css(".sheet")).y
-  tab.tap("Breath: big")
-  wait(500ms)
-  expect tab.bounding_box(css(".sheet")).y == before
-}
-
-test "no tap or click scrolls the page, however far it is from the main button" {
-  set_time_limit(120s)
-  tab = open_tab("/")
-
-  // It takes the lower of these to push the main button off a screen that's on its side.
-  tab.resize(667, each(240, 170))
-  for (edge, targets) in [
-    (
-      1000.0,
-      [
-        css(".mouth .keycap:last-child"),
-        css(".pitch .players button:last-child"),
-        css(".mouth .lanes"),
-      ],
-    ),
-    (-1000.0, [css("h1"), css(".toolbar button:first-child"), css(".deck button:first-child")]),
-  ] {
-    tab.scroll_by(css(".seats"), 0.0, edge)
-    before = tab.bounding_box(css("h1")).y
-    for target in targets {
-      tab.tap(target)
-      tab.click(target)
-      expect tab.bounding_box(css("h1")).y == before and tab.is_focused(css("#sing"))
-    }
-  }
 }
 
 test "Space starts a take while the mouse is holding a key on the screen" {

@@ -1,5 +1,5 @@
-// What fits on a phone's screen. These run in Chromium.
-import test_tabs { BoundingBox, BrowserTab, css, open_blank_tab, role, wait }
+// What fits on a phone's screen, and what stays put there. These run in Chromium.
+import test_tabs { BoundingBox, BrowserTab, css, open_blank_tab, open_tab, role, wait }
 import ./helpers {
   Hold, Unplugged, bars, chosen_card, in_unison, keep, kept_cards, perform, record, shifted,
   sigh_breath, sigh_pitch, status, store_card, stretched,
@@ -46,6 +46,15 @@ fn out_of_view(tab: BrowserTab, screen: BoundingBox, needed: [(Text, Int)]) -> L
     )
     if in_view == count { none } else { selector }
   })
+}
+
+test "on a phone, all three ribbons show above the keys" {
+  set_time_limit(120s)
+  tab = open_tab("/")
+  tab.resize(390, 800)
+  lanes = tab.bounding_box(css(".mouth .lanes"))
+  expect lanes.y + lanes.height <= tab.bounding_box(css(".seats")).y
+  expect not tab.overflows_horizontally(css("html"))
 }
 
 test "a phone on its side shows all that a sneeze needs, before, during and after a take" {
@@ -101,6 +110,44 @@ test "on a phone that's on its side, both dialogs open at the top and scroll to 
     tab.scroll_by(css("dialog"), 0.0, 1000.0)
     expect is_within(tab.bounding_box(last_button), screen_of(667, 375))
     tab.click(last_button)
+  }
+}
+
+test "on a phone that's on its side, a tap on a key doesn't scroll the ribbons away" {
+  set_time_limit(120s)
+  tab = open_tab("/")
+  tab.resize(667, 331)
+  tab.scroll_by(css(".seats"), 0.0, 1000.0)
+  before = tab.bounding_box(css(".sheet")).y
+  tab.tap("Breath: big")
+  wait(500ms)
+  expect tab.bounding_box(css(".sheet")).y == before
+}
+
+test "no tap or click scrolls the page, however far it is from the main button" {
+  set_time_limit(120s)
+  tab = open_tab("/")
+
+  // It takes the lower of these to push the main button off a screen that's on its side.
+  tab.resize(667, each(240, 170))
+  for (edge, targets) in [
+    (
+      1000.0,
+      [
+        css(".mouth .keycap:last-child"),
+        css(".pitch .players button:last-child"),
+        css(".mouth .lanes"),
+      ],
+    ),
+    (-1000.0, [css("h1"), css(".toolbar button:first-child"), css(".deck button:first-child")]),
+  ] {
+    tab.scroll_by(css(".seats"), 0.0, edge)
+    before = tab.bounding_box(css("h1")).y
+    for target in targets {
+      tab.tap(target)
+      tab.click(target)
+      expect tab.bounding_box(css("h1")).y == before and tab.is_focused(css("#sing"))
+    }
   }
 }
 
