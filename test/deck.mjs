@@ -1,7 +1,8 @@
 #!/usr/bin/env node
 // Reads the colors that a real browser gives to the deck, which a page test can't.
 import assert from "node:assert/strict";
-import { runTests, until } from "./support/chromium.mjs";
+import { runTests } from "./support/chromium.mjs";
+import { cardLabels, chooseCard } from "./support/playing.mjs";
 
 // This runs in the page. It lists the colors of each card's stars.
 function starColors() {
@@ -15,10 +16,9 @@ await runTests({
     const [onPaper, onNight] = await tab.run(starColors);
     assert.notDeepEqual(onPaper, onNight);
 
-    const labels = (await tab.texts(".deck button")).map(text => text.replaceAll("★", ""));
+    const labels = await cardLabels(tab);
     for (const chosen of labels.toReversed()) {
-      await tab.click(chosen);
-      await until("the card to be chosen", () => tab.texts(".deck [aria-pressed=true]"), ([card]) => card.startsWith(chosen));
+      await chooseCard(tab, chosen);
       assert.deepEqual(await tab.run(starColors), labels.map(label => label === chosen ? onPaper : onNight));
     }
   },

@@ -1,32 +1,22 @@
 #!/usr/bin/env node
 // Looks at the page's pixels with forced colors, as in Windows' high contrast.
 import assert from "node:assert/strict";
-import { holdTheClock, runTests, until } from "./support/chromium.mjs";
+import { runTests, until } from "./support/chromium.mjs";
+import { chooseCard, drawFrame, holdTheClock, play, sighBreathAndPitch } from "./support/playing.mjs";
 
-// The sigh, in milliseconds after the count. Mouth is 200 late throughout.
-const holds = [
-  ["KeyF", 0, 720], ["KeyD", 720, 1440], ["KeyS", 1440, 2640],
-  ["KeyK", 0, 720], ["KeyJ", 720, 1440], ["KeyH", 1440, 2160],
-  ["ArrowDown", 200, 1640], ["ArrowLeft", 1640, 2840],
-];
+// The sigh, with Mouth 200 late throughout.
+const holds = [...sighBreathAndPitch, ["ArrowDown", 200, 1640], ["ArrowLeft", 1640, 2840]];
 
 // Plays that take, presses Listen, and stops the clock partway through the example.
 async function openListening(open, scheme) {
   const tab = await open(holdTheClock);
   const features = [{ name: "forced-colors", value: "active" }, { name: "prefers-color-scheme", value: scheme }];
   await tab.send("Emulation.setEmulatedMedia", { features });
-  const happen = event => tab.run(it => window.happen(it), event);
-  await happen({ type: "frame", time: 1000 });
-  await tab.click("Your turn");
-  const keys = holds.flatMap(([code, from, to]) => [
-    { type: "keydown", code, time: 2800 + from },
-    { type: "keyup", code, time: 2800 + to },
-  ]);
-  for (const key of keys.sort((a, b) => a.time - b.time)) await happen(key);
-  await happen({ type: "frame", time: 9000 });
+  await play(tab, "Your turn", 1000, holds);
+  await drawFrame(tab, 9000);
   await until("the marks", () => tab.texts(".mark"), found => found.length > 0);
   await tab.click("Listen");
-  await happen({ type: "frame", time: 10_400 });
+  await drawFrame(tab, 10_400);
   await until("the line", () => tab.texts(".pen"), found => found.length > 0);
   await settle(tab);
   return tab;
@@ -76,8 +66,7 @@ for (const [scheme, background] of [["light", 255], ["dark", 0]]) {
 
   tests[`on ${scheme}, a star is solid if it's earned, and else an outline`] = async open => {
     const tab = await openListening(open, scheme);
-    await tab.click("Question");
-    await until("the card to be chosen", () => tab.texts(".deck [aria-pressed=true]"), ([card]) => card.startsWith("Question"));
+    await chooseCard(tab, "Question");
     await settle(tab);
 
     async function looks(card) {

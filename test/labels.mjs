@@ -3,6 +3,7 @@
 import assert from "node:assert/strict";
 import { setTimeout as sleep } from "node:timers/promises";
 import { runTests, until } from "./support/chromium.mjs";
+import { cardLabels, chooseCard } from "./support/playing.mjs";
 
 const screens = [[320, 640], [390, 800], [600, 900], [667, 375], [800, 390], [800, 900], [1024, 768], [1440, 900]];
 
@@ -46,23 +47,18 @@ async function checkOnEveryScreen(tab, card) {
   }
 }
 
-async function choose(tab, card) {
-  await tab.click(card);
-  await until("the card to be chosen", () => tab.texts(".deck [aria-pressed=true]"), ([chosen]) => chosen.startsWith(card));
-}
-
 await runTests({
   async "every bar shows its key, and then its word, just if all of that fits"(open) {
     const tab = await open(() => {});
-    for (const card of (await tab.texts(".deck button")).map(text => text.replaceAll("★", ""))) {
-      await choose(tab, card);
+    for (const card of await cardLabels(tab)) {
+      await chooseCard(tab, card);
       await checkOnEveryScreen(tab, card);
     }
   },
 
   async "so does every bar that the longest take has squeezed"(open) {
     const tab = await open(() => {});
-    await choose(tab, "Sneeze");
+    await chooseCard(tab, "Sneeze");
     await tab.click("Your turn");
     await tab.keyDown("s");
     await until("the marks", () => tab.texts(".missed"), marks => marks.length > 0);

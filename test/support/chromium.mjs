@@ -20,17 +20,6 @@ export async function until(what, read, isRight = Boolean) {
   }
 }
 
-// This runs in the page, and lets the test say when each frame and each key comes.
-export function holdTheClock() {
-  const waiting = [];
-  window.requestAnimationFrame = callback => waiting.push(callback);
-  window.happen = ({ time, type, code }) => {
-    if (type === "frame") return waiting.splice(0).forEach(callback => callback(time));
-    const event = new KeyboardEvent(type, { code, key: code, bubbles: true });
-    document.activeElement.dispatchEvent(Object.defineProperty(event, "timeStamp", { value: time }));
-  };
-}
-
 function serve(folder) {
   const types = { ".html": "text/html", ".js": "text/javascript", ".svg": "image/svg+xml" };
   return http.createServer((request, response) => {
