@@ -1,7 +1,7 @@
 // When a take's result is shown.
 import test_tabs { BrowserTab, css, wait }
 import ./helpers {
-  Hold, Unplugged, in_unison, open_card, open_kept, play, scores, shifted, sneeze_breath,
+  Hold, Unplugged, in_unison, open_card, open_kept, play, points, scores, shifted, sneeze_breath,
   sneeze_others, status, stretched, whole_sigh, whole_sneeze,
 }
 import ./state/speaker { Loudspeaker }
@@ -30,8 +30,6 @@ fn expect_end(tab: BrowserTab, holds: [Hold], ms: Int) {
   wait(19ms)
   expect tab.is_visible("Try again")
 }
-
-fn points(tab: BrowserTab) -> List<Text> { scores(tab).map(score => score.words().list()[1]) }
 
 test "an exact copy gets its result 0.8 seconds after its last key" {
   (label, holds, ms): (Text, List<Hold>, Int) =
@@ -97,6 +95,13 @@ test "a copy at double speed ends no sooner than any take can" {
 test "a take gets the longer wait if someone never plays their last note" {
   tab = open_card("Sneeze")
   expect_end(tab, sneeze_breath[..2] + sneeze_others, 4720)
+}
+
+test "so does one in which someone ends on a wrong key" {
+  tab = open_card("Sneeze")
+  expect_end(tab, sneeze_breath[..2] + [("d", 1840, 2720)] + sneeze_others, 4720)
+  expect points(tab) == ["52", "100", "100"]
+  expect tab.texts(css(".breath .timing")) == ["On time, missed 2"]
 }
 
 const latecomer: List<Hold> = [

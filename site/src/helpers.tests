@@ -15,8 +15,15 @@ pub fn lit_keys(tab: BrowserTab) -> List<Text> { tab.texts(css(".keycap[aria-pre
 
 pub fn status(tab: BrowserTab) -> Text { tab.texts(css(".cue-card [role=status]")).join("") }
 
+// The labels of the buttons under the ribbons.
+pub fn buttons(tab: BrowserTab) -> List<Text> {
+  tab.texts(css(".buttons button")).map(text => text.replace("Space", "").trim())
+}
+
 // The points and the timing beside each ribbon.
 pub fn scores(tab: BrowserTab) -> List<Text> { tab.texts(css(".heading")) }
+
+pub fn points(tab: BrowserTab) -> List<Text> { scores(tab).map(score => score.words().list()[1]) }
 
 // How far across the sheet the moving line is, as a percentage.
 pub fn pen_x(tab: BrowserTab) -> F64 {

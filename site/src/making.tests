@@ -1,8 +1,9 @@
 // Recording a card, and its draft.
 import test_tabs { css, open_tab, wait }
 import ./helpers {
-  Hold, Unplugged, bars, bests, heard, hmm, in_unison, ink_starts, lit_keys, no_points, open_card,
-  pen_x, play, record, rough_hmm, scores, status,
+  Hold, Unplugged, all_points, bars, bests, buttons, chosen_card, heard, hmm, in_unison, ink_starts,
+  lit_keys, no_points, open_card, pen_x, perform, play, record, rough_hmm, scores, status,
+  whole_sigh,
 }
 import ./state/speaker { Loudspeaker }
 
@@ -93,6 +94,14 @@ test "a recording of nothing ends 3 seconds after the count" {
   expect status(tab).starts_with("Nothing was heard.") and bars(tab) == []
 }
 
+test "Record again replaces a draft, even if nobody sings" {
+  tab = open_tab("/")
+  record(tab, hmm)
+  expect bars(tab) == hmm
+  record(tab, [], button: "Record again")
+  expect status(tab).starts_with("Nothing was heard.") and bars(tab) == []
+}
+
 test "whatever drops a take drops a recording, and leaves any earlier draft as it was" {
   set_time_limit(120s)
   tab = open_tab("/")
@@ -133,6 +142,17 @@ test "Space records again, and a draft goes with Discard or when a card is chose
   wait(4s)
   expect tab.texts(css(".cue-card h2")) == ["A long wow Wo-o-ow!"] and tab.is_visible("Your turn")
   expect tab.attribute("Wow", "aria-pressed") == "true"
+}
+
+test "after a draft is discarded, the card has its bests, but not the last take's scores" {
+  tab = open_tab("/")
+  perform(tab, whole_sigh)
+  expect status(tab).starts_with("It's alive!")
+  record(tab, hmm)
+  tab.click("Discard")
+  expect chosen_card(tab) == "Sigh" and bars(tab) == whole_sigh
+  expect scores(tab) == ["Breath", "Pitch", "Mouth"] and buttons(tab).last() == "Your turn"
+  expect bests(tab, "Sigh") == all_points
 }
 
 test "How to play tells how to make a card" {

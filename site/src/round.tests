@@ -1,8 +1,8 @@
 // Singing a card, and how it's judged and drawn.
 import test_tabs { becomes_true, css, open_tab, wait }
 import ./helpers {
-  Hold, Unplugged, heard, ink_starts, open_card, pen_x, perform, play, scores, shifted, sigh_breath,
-  sigh_mouth, sigh_pitch, status, stretched, whole_sigh, whole_sneeze,
+  Hold, Unplugged, buttons, heard, ink_starts, open_card, pen_x, perform, play, points, scores,
+  shifted, sigh_breath, sigh_mouth, sigh_pitch, status, stretched, whole_sigh, whole_sneeze,
 }
 import ./state/speaker { Loudspeaker }
 
@@ -15,6 +15,29 @@ test "three people who sing the sigh together bring the puppet to life" {
   expect scores(tab)
     == ["Breath 100 of 100 On time", "Pitch 100 of 100 On time", "Mouth 100 of 100 On time"]
   expect tab.count(css(".mark.met")) == 11 and tab.count(css(".starred")) == 3
+}
+
+// This is the example in README.md.
+test "a Mouth that's 200 ms late lagged, and gets no star" {
+  tab = open_tab("/")
+  perform(tab, sigh_breath + sigh_pitch + shifted(sigh_mouth, 200))
+  expect status(tab) == "Nearly breathing. 284 of 300 points. Mouth lagged."
+  expect scores(tab)
+    == ["Breath 100 of 100 On time", "Pitch 100 of 100 On time", "Mouth 84 of 100 Lagged by 200 ms"]
+  expect tab.count(css(".starred")) == 2 and tab.count(css(".mouth .starred")) == 0
+  expect buttons(tab) == ["Listen", "Hear yours", "Next card", "Try again"]
+}
+
+test "the headline changes when the weakest part has 85 points, and when it has 60" {
+  (let_go, mouth_points, headline): (Int, Text, Text) = each(
+    (2200, "85", "It's alive!"),
+    (2180, "84", "Nearly breathing."),
+    (1560, "60", "Nearly breathing."),
+    (1540, "59", "Still a little wooden."),
+  )
+  tab = open_tab("/")
+  perform(tab, sigh_breath + sigh_pitch + [("down", 0, 1440), ("left", 1440, let_go)])
+  expect points(tab) == ["100", "100", mouth_points] and status(tab).starts_with(headline)
 }
 
 test "the ribbons show who led and who lagged" {
@@ -52,6 +75,18 @@ test "a slower sigh is lined up, and loses nothing" {
   expect status(tab) == "It's alive! 300 of 300 points. You took 50% longer, which is fine."
   expect tab.attribute(css(".mouth .ink"), "d")
     == "M 17.05 50 H 56.75 C 57.95 50 57.95 83 59.15 83 H 92.05"
+}
+
+test "a pace that's 6% from the card's gets a remark, and one that's 4% from it doesn't" {
+  (percent, remark): (Int, Text) = each(
+    (104, ""),
+    (96, ""),
+    (106, " You took 6% longer, which is fine."),
+    (94, " You took 6% less time, which is fine."),
+  )
+  tab = open_tab("/")
+  perform(tab, stretched(whole_sigh, percent))
+  expect status(tab) == "It's alive! 300 of 300 points.{remark}"
 }
 
 test "marks and crosses are drawn by the alignment too" {
@@ -113,6 +148,15 @@ test "Space counts in from three, even after a click elsewhere, and silence earn
   wait(4s)
   expect status(tab) == "Not a peep! 0 of 300 points."
   expect scores(tab)[0] == "Breath 0 of 100 Missed every cue"
+  expect buttons(tab) == ["Listen", "Try again"]
+}
+
+test "Start over counts in again, and forgets what was sung" {
+  tab = open_tab("/")
+  play(tab, [("s", 0, 1000), ("h", 0, 1000)])
+  expect buttons(tab).last() == "Start over"
+  perform(tab, whole_sigh)
+  expect status(tab) == "It's alive! 300 of 300 points."
 }
 
 test "a take that's interrupted isn't judged" {

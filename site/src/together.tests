@@ -26,6 +26,14 @@ test "three people choose their own start and pace" {
   expect tab.texts(css(".timing")) == List.filled(3, "On time")
 }
 
+test "two who are late together outvote a third who keeps to the card" {
+  tab = open_tab("/")
+  perform(tab, shifted(sigh_breath + sigh_pitch, 300) + sigh_mouth)
+  expect status(tab) == "Nearly breathing. 275 of 300 points. Mouth led."
+  expect scores(tab)
+    == ["Breath 100 of 100 On time", "Pitch 100 of 100 On time", "Mouth 75 of 100 Led by 300 ms"]
+}
+
 test "three who hold a note too long together are on time, and the marks still follow the card" {
   tab = sing_question(long_breath + long_pitch + long_mouth)
   expect status(tab)
