@@ -1,8 +1,8 @@
 // How closely one part of a take follows its example.
 import ./alignment { Alignment }
+import ./allowances { grace }
 import ./parts { Level, Part, Pose, rest }
 import ./phrase { level_at }
-import ./timing { grace }
 
 pub type Percent = Int where 0 <= it <= 100
 

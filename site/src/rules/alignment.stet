@@ -2,13 +2,9 @@
 //
 // Only two things are forgiven, which are when the singing starts and how fast it goes. A freer
 // alignment would bend to meet each late key, and hide the very thing that the ribbons should show.
+import ./allowances { Stretch, grace, reach, run_up, slowest }
 import ./moves { Cue, cues }
 import ./parts { Part, Pose, Trio, trio }
-import ./take { run_up, slowest }
-import ./timing { grace }
-
-// How long the take lasts, as a percentage of the example.
-pub type Stretch = Int where 50 <= it <= 100 * slowest
 
 // `start` is the tick of the take at which the example begins.
 pub data Alignment { start: Int, stretch: Stretch }
@@ -105,9 +101,6 @@ fn vote(alignment: Alignment, asked: [Cue]) -> Int {
 
   asked.sum(cue => cue_misfit(alignment, cue)) / max(1, asked.size)
 }
-
-// A move that's more than this many ticks from its cue counts the same as one that's missing.
-pub const reach = 25
 
 // The cost grows almost in step with the distance, which makes the fit follow the middle player
 // rather than the average. The small square settles it halfway when just two are playing.

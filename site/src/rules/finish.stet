@@ -1,9 +1,8 @@
 // Whether a person has plainly finished their part of a take.
 import ./accuracy { mark }
-import ./alignment { Stretch }
+import ./allowances { Stretch, slowest }
 import ./parts { Part, Pose, Step, rest }
 import ./phrase { Note, level_at, notes }
-import ./take { slowest }
 
 // `latest_start` is the first tick of the take at which it's too late to start a copy. A part that
 // opens with a rest may come in after it, since someone else has kept the take going.

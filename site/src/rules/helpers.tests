@@ -1,9 +1,10 @@
 // Ways to write phrases and takes for the tests.
 import random
+import ./allowances { run_up }
 import ./draft { tidy }
 import ./parts { Cast, Part, Pose, Step, Trio, still, trio }
 import ./phrase { Phrase, level_at, pose_at }
-import ./take { Take, run_up }
+import ./take { Take }
 
 pub const three_people: Cast = Trio { breath: :person, pitch: :person, mouth: :person }
 pub const on_time: Trio<Int> = Trio { breath: 0, pitch: 0, mouth: 0 }

@@ -1,8 +1,8 @@
 // The singing for a new card, as it's being recorded. Like a take, it starts with a run-up.
+import ./allowances { run_up }
 import ./draft { Draft, tidy }
 import ./parts { Cast, Part, Pose, accompany, rest, still, trio }
 import ./phrase { Phrase, level_at }
-import ./take { run_up }
 
 // A recording ends after this many ticks with no key down.
 const closing_silence = 60

@@ -1,13 +1,14 @@
 // The proofs that a card can be sung, whatever was recorded for it.
 import ./accuracy { accuracy }
 import ./alignment { align, as_counted }
+import ./allowances { run_up }
 import ./cards { Tempo }
 import ./deck { Kept }
 import ./draft { Draft }
 import ./moves { cues }
 import ./parts { Part, Pose, rest }
 import ./phrase { level_at, pose_at }
-import ./take { Take, run_up }
+import ./take { Take }
 import ./timing { answers, is_copied }
 import ./verdict { Verdict, two_on_the_tick_are_on_time }
 

@@ -1,19 +1,14 @@
 // One attempt at a card, as it's being sung.
+import ./allowances { run_up, slowest }
 import ./finish { a_copy_is_not_finished_early, has_finished }
 import ./parts { Cast, Part, Pose, combine, rest, still, trio }
 import ./phrase { Phrase, level_at, pose_at }
-
-// The recording starts this many ticks before the example does, to catch anyone who comes in early.
-pub const run_up = 30
 
 // A take ends after this many ticks with no key down, or more if someone may only be resting.
 const closing_silence = 40
 
 // People get this many ticks more than they should need, to come in or to come back from a rest.
 const leeway = 20
-
-// The slowest singing that's allowed for takes this many times as long as the example.
-pub const slowest = 2
 
 // The cast is fixed when a take starts, so nobody can take over a seat that the page has played.
 pub type Take { pub readonly example: Phrase, pub readonly cast: Cast, pub readonly sung: Phrase }

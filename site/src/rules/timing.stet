@@ -1,10 +1,8 @@
 // Who led and who lagged.
-import ./alignment { Alignment, reach }
+import ./alignment { Alignment }
+import ./allowances { grace, reach }
 import ./moves { Cue, Move, is_rising }
 import ./phrase { tick_ms }
-
-// Nobody hears a slip of this many ticks, so it costs nothing.
-pub const grace = 3
 
 // How a player met one cue. `late_ms` is negative if they were early.
 pub data Answer { asked: Move, tick: Int, late_ms: Int }

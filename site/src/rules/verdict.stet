@@ -1,10 +1,11 @@
 // The judgment of a finished take.
 import ./accuracy { Percent, accuracy }
 import ./alignment { Alignment, align, as_counted }
+import ./allowances { run_up }
 import ./moves { Cue, cues }
 import ./parts { Part, Player, Trio, has_page, trio }
 import ./slips { slips }
-import ./take { Take, run_up }
+import ./take { Take }
 import ./timing { Answer, Timing, answers, timing }
 
 // A part that earns this many points earns a star.

@@ -1,4 +1,5 @@
-import ./alignment { Stretch, as_counted }
+import ./alignment { as_counted }
+import ./allowances { Stretch }
 import ./cards { Card, Tempo }
 import ./helpers { Held, drawn_card, imitate, on_time, phrase_of, sing, three_people }
 import ./parts { Cast, Level, Pose, Step, steps, still }

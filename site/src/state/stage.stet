@@ -1,4 +1,5 @@
 // What's happening on the stage, from one frame to the next.
+import ../rules/allowances { run_up }
 import ../rules/cards { Tempo }
 import ../rules/deck { DeckCard, Refusal }
 import ../rules/draft { Draft, tidy }
@@ -7,7 +8,7 @@ import ../rules/keymap { Control }
 import ../rules/parts { Cast, Part, Player, Pose, Trio, accompany, still }
 import ../rules/phrase { Phrase, pose_at, tick_ms }
 import ../rules/recording { Recording }
-import ../rules/take { Take, run_up }
+import ../rules/take { Take }
 import ../rules/verdict { Verdict }
 import ../voice/body { Body }
 import ./controls

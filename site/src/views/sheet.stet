@@ -1,9 +1,9 @@
 // The three ribbons, which all share one timeline.
 import ../rules/alignment { as_counted }
+import ../rules/allowances { run_up }
 import ../rules/keymap { Control }
 import ../rules/parts { Part, step_name }
 import ../rules/phrase { Note, Phrase, notes }
-import ../rules/take { run_up }
 import ../rules/timing { Answer }
 import ../rules/verdict { Verdict, star_points }
 import ../state/controls

@@ -1,9 +1,9 @@
 // Where things go on the sheet. It's worked out in whole numbers, so that rounding can't reorder
 // anything, and given to the views as a percentage of a ribbon's width or height.
 import ../rules/alignment { Alignment, never_runs_backward }
+import ../rules/allowances { run_up }
 import ../rules/parts { Part, Pose, Step, still }
 import ../rules/phrase { Note, notes }
-import ../rules/take { run_up }
 
 // The slide into place has this many steps.
 const slide_steps = 1000

@@ -1,4 +1,4 @@
-import ../rules/alignment { Stretch }
+import ../rules/allowances { Stretch }
 import ../rules/parts { Trio }
 
 const blowing: Pose = Trio { breath: 1, pitch: 0, mouth: 0 }
