@@ -4,10 +4,10 @@ import ./allowances { Stretch, slowest }
 import ./parts { Part, Pose, Step, rest }
 import ./phrase { Note, level_at, notes }
 
-// `latest_start` is the first tick of the take at which it's too late to start a copy. A part that
+// `too_late` is the first tick of the take at which it's too late to start a copy. A part that
 // opens with a rest may come in after it, since someone else has kept the take going.
-pub fn has_finished(example: [Pose], sung: [Pose], part: Part, latest_start: Int) -> Bool {
-  has_played_last_note(example, sung, part) and not may_be_midway(example, sung, part, latest_start)
+pub fn has_finished(example: [Pose], sung: [Pose], part: Part, too_late: Int) -> Bool {
+  has_played_last_note(example, sung, part) and not may_be_midway(example, sung, part, too_late)
 }
 
 // Only the last key is looked for, so a wrong key in place of another is as good as the right one.
@@ -63,10 +63,10 @@ proof fn presses_add_up(played: [Note], from: Int, asked: [Note], step: Step) {
 
 // Whether the latest notes could be a copy that has more to come. Counting notes can't tell, since
 // those of a false start are counted too. What came before a copy's first note doesn't matter.
-fn may_be_midway(example: [Pose], sung: [Pose], part: Part, latest_start: Int) -> Bool {
+fn may_be_midway(example: [Pose], sung: [Pose], part: Part, too_late: Int) -> Bool {
   claim every pace in 50..=200 {
     every from in 0..sung.size {
-      if is_partial_copy(example, sung, part, latest_start, from, pace) { result }
+      if is_partial_copy(example, sung, part, too_late, from, pace) { result }
     }
   }
 
@@ -76,18 +76,18 @@ fn may_be_midway(example: [Pose], sung: [Pose], part: Part, latest_start: Int) -
   for stretch in 50..=100 * slowest {
     invariant every pace in 50..stretch {
       every from in 0..sung.size {
-        not is_partial_copy(example, sung, part, latest_start, from, pace)
+        not is_partial_copy(example, sung, part, too_late, from, pace)
       }
     }
 
     for came_in in 0..sung.size {
       invariant every from in 0..came_in {
-        not is_partial_copy(example, sung, part, latest_start, from, stretch)
+        not is_partial_copy(example, sung, part, too_late, from, stretch)
       }
 
       if level_at(sung, part, came_in) == rest { continue }
       start = came_in - (first * stretch).ceil_div(100)
-      if start >= latest_start or (sung.size - start) * 100 >= (last + 1) * stretch { continue }
+      if start >= too_late or (sung.size - start) * 100 >= (last + 1) * stretch { continue }
       if follows(example, sung, part, start, came_in, stretch, last_held) { return true }
     }
   }
@@ -137,7 +137,7 @@ spec fn is_partial_copy(
   example: [Pose],
   sung: [Pose],
   part: Part,
-  latest_start: Int,
+  too_late: Int,
   came_in: Int,
   stretch: Int,
 ) -> Bool {
@@ -145,7 +145,7 @@ spec fn is_partial_copy(
   last = example.find_last_where(pose => pose.of(part) != rest) else return false
   start = came_in - (first * stretch + 99) / 100
   is_copy(example, sung, part, start, came_in, stretch)
-    and start < latest_start
+    and start < too_late
     and level_at(sung, part, came_in) != rest
     and (sung.size - start) * 100 < (last + 1) * stretch
 }
@@ -156,7 +156,7 @@ pub proof fn a_copy_is_not_finished_early(
   example: [Pose],
   sung: [Pose],
   part: Part,
-  latest_start: Int,
+  too_late: Int,
   came_in: Size,
   first: Size,
   last: Size,
@@ -167,13 +167,13 @@ pub proof fn a_copy_is_not_finished_early(
   require 50 <= stretch <= 200
   require example.find_where(pose => pose.of(part) != rest) == first
   require is_copy(example, sung, part, start, came_in, stretch)
-  require start < latest_start, level_at(sung, part, came_in) != rest
+  require start < too_late, level_at(sung, part, came_in) != rest
   require level_at(example, part, last) != rest, (sung.size - start) * 100 < (last + 1) * stretch
 
-  claim not has_finished(example, sung, part, latest_start)
+  claim not has_finished(example, sung, part, too_late)
 
   // This entry and pace are among those that `may_be_midway` looks for.
-  prove is_partial_copy(example, sung, part, latest_start, came_in, stretch)
+  prove is_partial_copy(example, sung, part, too_late, came_in, stretch)
 }
 
 // Nor is someone who has played the first `reached` of their keys in any rhythm, and has more to
@@ -182,7 +182,7 @@ pub proof fn a_rough_copy_is_not_finished_early(
   example: [Pose],
   sung: [Pose],
   part: Part,
-  latest_start: Int,
+  too_late: Int,
   fumbled: Size,
   reached: Size,
 ) {
@@ -192,7 +192,7 @@ pub proof fn a_rough_copy_is_not_finished_early(
   require every i in 0..fumbled { made[i].step != written[written.size - 1].step }
   require every i in 0..reached { made[fumbled + i].step == written[i].step }
 
-  claim not has_finished(example, sung, part, latest_start)
+  claim not has_finished(example, sung, part, too_late)
 
   last_key = written[written.size - 1].step
   presses_add_up(made, fumbled, written[..reached], last_key)

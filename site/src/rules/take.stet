@@ -4,8 +4,8 @@ import ./finish { a_copy_is_not_finished_early, has_finished }
 import ./parts { Cast, Part, Pose, combine, rest, still, trio }
 import ./phrase { Phrase, level_at, pose_at }
 
-// A take ends after this many ticks with no key down, or more if someone may only be resting.
-const closing_silence = 40
+// Once everyone has finished, a take ends after this many ticks with no key down.
+const shorter_wait = 40
 
 // People get this many ticks more than they should need, to come in or to come back from a rest.
 const leeway = 20
@@ -51,11 +51,11 @@ pub fn Take.record_until(edit self, tick: Int, people: Pose) {
   while @sung.size < tick and not @is_over() { @sung.push(@next_pose(people)) }
 }
 
-// Nothing here depends on when the people came in, since a false start looks just like a real one.
-// The upper limit ends a take even if a key is never let go.
+// A take ends after a silence, which is the shorter wait if everyone has finished, and else the
+// longer one. Its lower and upper limits are counted from its own start, and not from anyone's
+// first key, since a false start looks just like a real one.
 pub fn Take.is_over(self) -> Bool {
-  // No take is shorter than its example, and none goes on forever.
-  claim if result { @sung.size >= run_up + @example.size }
+  // No take goes on forever, even if a key is never let go.
   claim if @sung.size >= run_up + 3 * @example.size + 60 { result }
 
   // Until then nobody is cut off, or denied 0.8 seconds of rest.
@@ -66,7 +66,7 @@ pub fn Take.is_over(self) -> Bool {
   // Nothing ends it before people have had their time to come in, or puts it off past the longer
   // wait. Only people who have all finished can make it end before that.
   spec has_waited = @sung.size >= run_up + @example.size + 20
-  spec is_long_silent = every tick in @sung.size - final_silence(@example)..@sung.size {
+  spec is_long_silent = every tick in @sung.size - longer_wait(@example)..@sung.size {
     pose_at(@sung, tick) == still
   }
 
@@ -86,18 +86,19 @@ pub fn Take.is_over(self) -> Bool {
     pose_at(@sung, @sung.size - 41) != still or @sung.size == run_up + @example.size + 20
   claim if has_waited and have_all_finished and is_silent and is_first_chance { result }
 
-  latest_start = run_up + @example.size + leeway
-  if @sung.size < latest_start { return false }
-  if @sung.size >= latest_start + @example.size * slowest + closing_silence { return true }
-  if @is_silent_for(final_silence(@example)) { return true }
+  // This is the first tick at which it's too late to come in.
+  too_late = run_up + @example.size + leeway
+  if @sung.size < too_late { return false }
+  if @sung.size >= too_late + @example.size * slowest + shorter_wait { return true }
+  if @is_silent_for(longer_wait(@example)) { return true }
 
   // This is asked just once in each silence. Whoever may be resting then gets the whole wait, in
   // case they rest for longer than their pace suggests.
-  is_time_to_ask = @is_silent_for(closing_silence)
-    and (@sung.size == latest_start or not @is_silent_for(closing_silence + 1))
+  is_time_to_ask = @is_silent_for(shorter_wait)
+    and (@sung.size == too_late or not @is_silent_for(shorter_wait + 1))
   is_time_to_ask
     and Part.all.all(
-      part => @cast.of(part) == :page or has_finished(@example, @sung, part, latest_start)
+      part => @cast.of(part) == :page or has_finished(@example, @sung, part, too_late)
     )
 }
 
@@ -105,10 +106,11 @@ fn Take.is_silent_for(self, ticks: Int) -> Bool {
   @sung[max(0, @sung.size - ticks)..].all(pose => pose == still)
 }
 
-// A rest mustn't be mistaken for the end, however slowly it's sung, and even by one player alone.
-fn final_silence(example: [Pose]) -> Int {
+// How many ticks of silence end a take that someone hasn't finished. A rest mustn't be mistaken for
+// the end, however slowly it's sung, and even by one player alone.
+fn longer_wait(example: [Pose]) -> Int {
   rests = trio(part => longest_rest(example, part))
-  max(closing_silence, max(rests.breath, max(rests.pitch, rests.mouth)) * slowest + leeway)
+  max(shorter_wait, max(rests.breath, max(rests.pitch, rests.mouth)) * slowest + leeway)
 }
 
 // The most ticks that a part waits between two of its notes.
@@ -192,7 +194,7 @@ pub proof fn a_part_is_never_cut_short(
     )
 
     // The example has a note soon after that silence began.
-    silent_from = sung.size - final_silence(example)
+    silent_from = sung.size - longer_wait(example)
     prove came_in < silent_from
     reached = (silent_from - start) * 100 / stretch
     prove plays(example, part, 0, reached + 1) and plays(example, part, reached + 1, example.size)
