@@ -9,6 +9,9 @@ pub const slowest = 2
 // A pace, given as how long the singing lasts as a percentage of the example.
 pub type Stretch = Int where 50 <= it <= 100 * slowest
 
+// The proofs about any pace rely on this: it's every pace from double speed to half.
+claim every percent in 50..=200 { Stretch.of(percent) is not none }
+
 // Nobody hears a slip of this many ticks, so it costs nothing.
 pub const grace = 3
 

@@ -4,13 +4,21 @@ import ./allowances { Stretch, slowest }
 import ./parts { Part, Pose, Step, rest }
 import ./phrase { Note, level_at, notes }
 
-// `too_late` is the first tick of the take at which it's too late to start a copy. A part that
-// opens with a rest may come in after it, since someone else has kept the take going.
-pub fn has_finished(example: [Pose], sung: [Pose], part: Part, too_late: Int) -> Bool {
-  has_played_last_note(example, sung, part) and not may_be_midway(example, sung, part, too_late)
+// What one person has sung so far, and what was asked of them. `too_late` is the first tick of the
+// take at which it's too late to start a copy.
+pub data Progress { example: [Pose], sung: [Pose], part: Part, too_late: Int }
+
+// A copy of a part at some start and pace, whatever was pressed before it. Its example would have
+// begun at the tick `start` of the take, and its first note went down at `came_in`. That's later if
+// the part opens with a rest, and may even be after `too_late`, while others keep the take going.
+pub data FreshCopy { start: Int, came_in: Size, stretch: Stretch }
+
+pub fn Progress.has_finished(self) -> Bool {
+  has_played_last_note(@example, @sung, @part) and not @may_be_midway()
 }
 
 // Only the last key is looked for, so a wrong key in place of another is as good as the right one.
+// Which of two rules applies depends on whether the part has that key earlier too.
 fn has_played_last_note(example: [Pose], sung: [Pose], part: Part) -> Bool {
   // Nobody is done without playing the last key. Whoever ends with all of the part's keys is.
   spec written = notes(example, part)
@@ -27,19 +35,28 @@ fn has_played_last_note(example: [Pose], sung: [Pose], part: Part) -> Bool {
 
   (asked, played) = (notes(example, part), notes(sung, part))
   last = asked.last() else return true
-
-  // Where the key also comes earlier, a false start can make that note look like the last. So the
-  // key's own presses are counted too, and another key after them may be the copy going on.
   if asked[..asked.size - 1].find_last_where(note => note.step == last.step) is some(earlier) {
     proof presses_add_up(played, played.size - asked.size, asked, last.step)
-    return played.size > earlier + 1
-      and presses(played, last.step) >= presses(asked, last.step)
-      and played[played.size - 1].step == last.step
+    return has_ended_on_repeated_key(asked, played, last.step, earlier)
   }
 
-  // It may be hit by mistake in place of the first key.
-  needed = if asked.size == 1 { 0 } else { 1 }
-  played.size > needed and played[needed..].any(note => note.step == last.step)
+  has_reached_new_key(asked, played, last.step)
+}
+
+// A last key that's new to the part counts wherever it's played, except as the first of several
+// notes, since it may be hit by mistake in place of the first key.
+fn has_reached_new_key(asked: [Note], played: [Note], last_key: Step) -> Bool {
+  skipped = if asked.size == 1 { 0 } else { 1 }
+  played.size > skipped and played[skipped..].any(note => note.step == last_key)
+}
+
+// If the part's note at `earlier` has the last key too, the person has to have played more notes
+// than that. A false start adds notes, so the key's own presses are counted as well. And it has to
+// be their latest, since another key after it may be the copy going on.
+fn has_ended_on_repeated_key(asked: [Note], played: [Note], last_key: Step, earlier: Size) -> Bool {
+  played.size > earlier + 1
+    and presses(played, last_key) >= presses(asked, last_key)
+    and played[played.size - 1].step == last_key
 }
 
 fn presses(among: [Note], step: Step) -> Int { among.count(note => note.step == step) }
@@ -61,138 +78,104 @@ proof fn presses_add_up(played: [Note], from: Int, asked: [Note], step: Step) {
   }
 }
 
-// Whether the latest notes could be a copy that has more to come. Counting notes can't tell, since
-// those of a false start are counted too. What came before a copy's first note doesn't matter.
-fn may_be_midway(example: [Pose], sung: [Pose], part: Part, too_late: Int) -> Bool {
-  claim every pace in 50..=200 {
-    every from in 0..sung.size {
-      if is_partial_copy(example, sung, part, too_late, from, pace) { result }
-    }
+// Whether the latest notes could be a fresh copy that has more to come. Counting notes can't tell,
+// since those of a false start are counted too.
+fn Progress.may_be_midway(self) -> Bool {
+  claim every fresh: FreshCopy {
+    if @is_partial_copy(fresh) { result }
   }
 
-  first = example.find_where(pose => pose.of(part) != rest) else return false
-  last = example.find_last_where(pose => pose.of(part) != rest) else return false
-  last_held = sung.find_last_where(pose => pose.of(part) != rest) else return false
+  first = @example.find_where(pose => pose.of(@part) != rest) else return false
+  last = @example.find_last_where(pose => pose.of(@part) != rest) else return false
+  last_held = @sung.find_last_where(pose => pose.of(@part) != rest) else return false
   for stretch in 50..=100 * slowest {
-    invariant every pace in 50..stretch {
-      every from in 0..sung.size {
-        not is_partial_copy(example, sung, part, too_late, from, pace)
-      }
-    }
+    invariant every tried: FreshCopy { tried.stretch >= stretch or not @is_partial_copy(tried) }
 
-    for came_in in 0..sung.size {
-      invariant every from in 0..came_in {
-        not is_partial_copy(example, sung, part, too_late, from, stretch)
+    for came_in in 0..@sung.size {
+      invariant every tried: FreshCopy {
+        tried.stretch != stretch or tried.came_in >= came_in or not @is_partial_copy(tried)
       }
 
-      if level_at(sung, part, came_in) == rest { continue }
+      if level_at(@sung, @part, came_in) == rest { continue }
       start = came_in - (first * stretch).ceil_div(100)
-      if start >= too_late or (sung.size - start) * 100 >= (last + 1) * stretch { continue }
-      if follows(example, sung, part, start, came_in, stretch, last_held) { return true }
+      if start >= @too_late or (@sung.size - start) * 100 >= (last + 1) * stretch { continue }
+      if @follows(FreshCopy { start, came_in, stretch }, last_held) { return true }
     }
   }
 
   false
 }
 
-// Whether the part has lost no points since `came_in`, at this start and pace, and has owed no note
-// since it let go. It's read backward, since most starts and paces go wrong near the end.
-fn follows(
-  example: [Pose],
-  sung: [Pose],
-  part: Part,
-  start: Int,
-  came_in: Int,
-  stretch: Stretch,
-  last_held: Int,
-) -> Bool {
-  require -example.size * slowest <= start <= came_in
-  claim if is_copy(example, sung, part, start, came_in, stretch) { result }
+// Whether the person would have lost no points as this copy, and has owed no note since they let go
+// after the tick `last_held`. It's read backward, since most copies go wrong near the end.
+fn Progress.follows(self, fresh: FreshCopy, last_held: Int) -> Bool {
+  require -@example.size * slowest <= fresh.start <= fresh.came_in
+  claim if @is_copy(fresh) { result }
 
-  for tick in reverse came_in..sung.size {
-    (held, reached) = (sung[tick].of(part), (tick - start) * 100 / stretch)
-    if held == level_at(example, part, reached) { continue }
-    if tick > last_held or mark(example, part, reached, held) == :miss { return false }
+  for tick in reverse fresh.came_in..@sung.size {
+    (held, reached) = (@sung[tick].of(@part), (tick - fresh.start) * 100 / fresh.stretch)
+    if held == level_at(@example, @part, reached) { continue }
+    if tick > last_held or mark(@example, @part, reached, held) == :miss { return false }
   }
 
   true
 }
 
-// Whether the part is exact from `came_in` on, where the example would have begun at `start`.
-spec fn is_copy(
-  example: [Pose],
-  sung: [Pose],
-  part: Part,
-  start: Int,
-  came_in: Int,
-  stretch: Int,
-) -> Bool {
-  every tick in came_in..sung.size {
-    level_at(sung, part, tick) == level_at(example, part, (tick - start) * 100 / stretch)
+// Whether what was sung is exactly this copy, from where it came in.
+spec fn Progress.is_copy(self, fresh: FreshCopy) -> Bool {
+  every tick in fresh.came_in..@sung.size {
+    level_at(@sung, @part, tick)
+      == level_at(@example, @part, (tick - fresh.start) * 100 / fresh.stretch)
   }
 }
 
-// A copy that began in time, whose first note was sung at `came_in`, and whose last isn't over.
-spec fn is_partial_copy(
-  example: [Pose],
-  sung: [Pose],
-  part: Part,
-  too_late: Int,
-  came_in: Int,
-  stretch: Int,
-) -> Bool {
-  first = example.find_where(pose => pose.of(part) != rest) else return false
-  last = example.find_last_where(pose => pose.of(part) != rest) else return false
-  start = came_in - (first * stretch + 99) / 100
-  is_copy(example, sung, part, start, came_in, stretch)
-    and start < too_late
-    and level_at(sung, part, came_in) != rest
-    and (sung.size - start) * 100 < (last + 1) * stretch
+// Whether it's an exact copy that began in time, came in on its first note, and has more to come.
+spec fn Progress.is_partial_copy(self, fresh: FreshCopy) -> Bool {
+  last = @example.find_last_where(pose => pose.of(@part) != rest) else return false
+  fresh.start < @too_late
+    and fresh.comes_in_when_due(@example, @part)
+    and level_at(@sung, @part, fresh.came_in) != rest
+    and not fresh.is_past(last, @sung.size)
+    and @is_copy(fresh)
 }
 
-// Someone who is copying their part, and has a note still to come, is never taken to have finished,
-// whatever they played before they came in.
-pub proof fn a_copy_is_not_finished_early(
-  example: [Pose],
-  sung: [Pose],
-  part: Part,
-  too_late: Int,
-  came_in: Size,
-  first: Size,
-  last: Size,
-  stretch: Int,
-) {
-  spec start = came_in - (first * stretch + 99) / 100
+// Whether `came_in` is where the part's first note falls, at this start and pace.
+pub spec fn FreshCopy.comes_in_when_due(self, example: [Pose], part: Part) -> Bool {
+  first = example.find_where(pose => pose.of(part) != rest) else return false
+  @came_in == @start + (first * @stretch + 99) / 100
+}
 
-  require 50 <= stretch <= 200
-  require example.find_where(pose => pose.of(part) != rest) == first
-  require is_copy(example, sung, part, start, came_in, stretch)
-  require start < too_late, level_at(sung, part, came_in) != rest
-  require level_at(example, part, last) != rest, (sung.size - start) * 100 < (last + 1) * stretch
+// Whether the copy has sung all of a tick of the example, once the take is `length` ticks long.
+pub spec fn FreshCopy.is_past(self, tick: Int, length: Int) -> Bool {
+  (length - @start) * 100 >= (tick + 1) * @stretch
+}
 
-  claim not has_finished(example, sung, part, too_late)
+// Someone who is copying their part, and has a note still to come at the example's tick `later`, is
+// never taken to have finished, whatever they played before they came in.
+pub proof fn a_copy_is_not_finished_early(progress: Progress, fresh: FreshCopy, later: Size) {
+  spec (example, sung, part) = (progress.example, progress.sung, progress.part)
 
-  // This entry and pace are among those that `may_be_midway` looks for.
-  prove is_partial_copy(example, sung, part, too_late, came_in, stretch)
+  require fresh.start < progress.too_late, fresh.comes_in_when_due(example, part)
+  require progress.is_copy(fresh), level_at(sung, part, fresh.came_in) != rest
+  require level_at(example, part, later) != rest, not fresh.is_past(later, sung.size)
+
+  claim not progress.has_finished()
+
+  // This copy is among those that `may_be_midway` looks for.
+  prove progress.is_partial_copy(fresh)
 }
 
 // Nor is someone who has played the first `reached` of their keys in any rhythm, and has more to
 // come, after a false start of `fumbled` notes that kept off their last key.
-pub proof fn a_rough_copy_is_not_finished_early(
-  example: [Pose],
-  sung: [Pose],
-  part: Part,
-  too_late: Int,
-  fumbled: Size,
-  reached: Size,
-) {
-  spec (written, made) = (notes(example, part), notes(sung, part))
+pub proof fn a_rough_copy_is_not_finished_early(progress: Progress, fumbled: Size, reached: Size) {
+  spec written = notes(progress.example, progress.part)
+  spec made = notes(progress.sung, progress.part)
 
   require reached < written.size, made.size == fumbled + reached
   require every i in 0..fumbled { made[i].step != written[written.size - 1].step }
   require every i in 0..reached { made[fumbled + i].step == written[i].step }
 
-  claim not has_finished(example, sung, part, too_late)
+  claim not progress.has_finished()
 
   last_key = written[written.size - 1].step
   presses_add_up(made, fumbled, written[..reached], last_key)

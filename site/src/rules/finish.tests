@@ -45,7 +45,8 @@ test "a last key that comes earlier too has to be played as often, and has to be
 fn is_done(asked: [(Step, Int, Int)], played: [(Step, Int, Int)]) -> Bool {
   example = phrase_of(asked.map(((step, from, to)) => (Part.breath, step, from, to)))
   sung = phrase_of(played.map(((step, from, to)) => (Part.breath, step, from, to)))
-  has_finished(example, sung + List.filled(40, still), :breath, 250)
+  then_silent = sung + List.filled(40, still)
+  Progress { example, sung: then_silent, part: :breath, too_late: 250 }.has_finished()
 }
 
 const twice: List<(Step, Int, Int)> = [(2, 0, 600), (2, 4000, 4600)]

@@ -1,6 +1,6 @@
 // One attempt at a card, as it's being sung.
 import ./allowances { run_up, slowest }
-import ./finish { a_copy_is_not_finished_early, has_finished }
+import ./finish { FreshCopy, Progress, a_copy_is_not_finished_early }
 import ./parts { Cast, Part, Pose, combine, rest, still, trio }
 import ./phrase { Phrase, level_at, pose_at }
 
@@ -71,7 +71,7 @@ pub fn Take.is_over(self) -> Bool {
   }
 
   spec have_all_finished = every part: Part {
-    @cast.of(part) == :page or has_finished(@example, @sung, part, run_up + @example.size + 20)
+    @cast.of(part) == :page or @progress(part, run_up + @example.size + 20).has_finished()
   }
 
   claim if result { has_waited }
@@ -97,9 +97,11 @@ pub fn Take.is_over(self) -> Bool {
   is_time_to_ask = @is_silent_for(shorter_wait)
     and (@sung.size == too_late or not @is_silent_for(shorter_wait + 1))
   is_time_to_ask
-    and Part.all.all(
-      part => @cast.of(part) == :page or has_finished(@example, @sung, part, too_late)
-    )
+    and Part.all.all(part => @cast.of(part) == :page or @progress(part, too_late).has_finished())
+}
+
+fn Take.progress(self, part: Part, too_late: Int) -> Progress {
+  Progress { example: @example, sung: @sung, part, too_late }
 }
 
 fn Take.is_silent_for(self, ticks: Int) -> Bool {
@@ -144,22 +146,14 @@ spec fn plays(phrase: [Pose], part: Part, from: Int, to: Int) -> Bool {
 }
 
 // Anyone who copies their part is heard to its last note, at any pace from half speed to double,
-// whatever they did before its first note and whatever the other seats do. `came_in` is the tick
-// of the take at which they play that note, and `first` and `last` are ticks of the example.
-pub proof fn a_part_is_never_cut_short(
-  attempt: Take,
-  part: Part,
-  came_in: Size,
-  first: Size,
-  last: Size,
-  stretch: Int,
-) {
+// whatever they did before its first note and whatever the other seats do. `last` is any tick of
+// the example at which the part has a note.
+pub proof fn a_part_is_never_cut_short(attempt: Take, part: Part, fresh: FreshCopy, last: Size) {
   spec (example, sung) = (attempt.example, attempt.sung)
-  spec start = came_in - (first * stretch + 99) / 100
+  spec (start, came_in, stretch) = (fresh.start, fresh.came_in, fresh.stretch)
 
   require attempt.cast.of(part) == :person
-  require 50 <= stretch <= 200
-  require example.find_where(pose => pose.of(part) != rest) == first
+  require fresh.comes_in_when_due(example, part)
   require level_at(example, part, last) != rest
 
   // They come in by 0.4 seconds after the example would have ended, and are exact from then on.
@@ -175,23 +169,14 @@ pub proof fn a_part_is_never_cut_short(
       or level_at(example, part, tick + 1) != rest
   }
 
-  claim if attempt.is_over() { (sung.size - start) * 100 >= (last + 1) * stretch }
+  claim if attempt.is_over() { fresh.is_past(last, sung.size) }
 
-  if attempt.is_over() and (sung.size - start) * 100 < (last + 1) * stretch {
+  if attempt.is_over() and not fresh.is_past(last, sung.size) {
     // A fast copy may skip the first tick of its first note, but not the second.
     prove level_at(sung, part, came_in) != rest
 
     // They haven't finished, so the take can only have ended after the longer wait.
-    a_copy_is_not_finished_early(
-      example,
-      sung,
-      part,
-      run_up + example.size + 20,
-      came_in,
-      first,
-      last,
-      stretch,
-    )
+    a_copy_is_not_finished_early(attempt.progress(part, run_up + example.size + 20), fresh, last)
 
     // The example has a note soon after that silence began.
     silent_from = sung.size - longer_wait(example)
