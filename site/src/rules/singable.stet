@@ -2,6 +2,7 @@
 import ./accuracy { accuracy }
 import ./alignment { align, as_counted }
 import ./allowances { run_up }
+import ./answers { answers, is_copied }
 import ./cards { Tempo }
 import ./deck { Kept }
 import ./draft { Draft }
@@ -9,7 +10,6 @@ import ./moves { cues }
 import ./parts { Part, Pose, rest }
 import ./phrase { level_at, pose_at }
 import ./take { Take }
-import ./timing { answers, is_copied }
 import ./verdict { Verdict, two_on_the_tick_are_on_time }
 
 // Three people who copy a kept card exactly from the count get 300 points, with Slowly or without.

@@ -1,6 +1,6 @@
 // How far three people were from each other.
+import ./answers { Answer }
 import ./parts { Part, Trio, trio }
-import ./timing { Answer }
 
 // How many milliseconds a player was behind the others, at each cue that someone else answered too.
 pub fn slips(given: Trio<List<Answer>>, part: Part) -> List<Int> {

@@ -1,22 +1,3 @@
-import ./alignment { as_counted }
-
-// How late each answer is, if one key is asked for and pressed at these ticks.
-fn lateness(written: List<Int>, made: List<Int>) -> List<Int> {
-  presses = written.map(tick => Cue { asked: Move { gesture: :press(1), tick }, written, made })
-  answers(presses, as_counted).map(answer => answer.late_ms)
-}
-
-test "a player who's very late for a repeated key isn't taken to be early for the next" {
-  expect lateness([0, 36], [55, 91]) == [500, 500]
-}
-
-test "one press can't answer two cues" { expect lateness([0, 36], [50]) == [-320] }
-
-test "of several presses, the nearest answers, unless they're all far off" {
-  expect lateness([0], [5, 34, 80]) == [80]
-  expect lateness([0], [0, 80]).is_empty()
-}
-
 expect timing([]) == :unanswered
 expect timing([60, 60]) == :on_time and timing([-60, -60]) == :on_time
 expect timing([40, 100]) == :lagged(70) and timing([-200, 20]) == :led(90)

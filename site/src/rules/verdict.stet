@@ -2,11 +2,12 @@
 import ./accuracy { Percent, accuracy }
 import ./alignment { Alignment, align, as_counted }
 import ./allowances { run_up }
+import ./answers { Answer, answers }
 import ./moves { Cue, cues }
 import ./parts { Part, Player, Trio, has_page, trio }
 import ./slips { slips }
 import ./take { Take }
-import ./timing { Answer, Timing, answers, timing }
+import ./timing { Timing, timing }
 
 // A part that earns this many points earns a star.
 pub const star_points = 85
@@ -65,6 +66,8 @@ pub fn Verdict.new(attempt: Take) -> Verdict {
 }
 
 fn ribbon(attempt: Take, part: Part, alignment: Alignment) -> Ribbon {
+  claim result.missed == unanswered(cues(attempt.example, attempt.sung, part), alignment)
+
   // Nobody is said to have missed a cue that wasn't asked of them, or that they played on the tick.
   claim every tick in result.missed {
     any cue in cues(attempt.example, attempt.sung, part) {

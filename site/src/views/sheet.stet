@@ -1,10 +1,10 @@
 // The three ribbons, which all share one timeline.
 import ../rules/alignment { as_counted }
 import ../rules/allowances { run_up }
+import ../rules/answers { Answer }
 import ../rules/keymap { Control }
 import ../rules/parts { Part, step_name }
 import ../rules/phrase { Note, Phrase, notes }
-import ../rules/timing { Answer }
 import ../rules/verdict { Verdict, star_points }
 import ../state/controls
 import ../state/stage
