@@ -2,11 +2,12 @@
 import ./accuracy { mark }
 import ./allowances { Stretch, slowest }
 import ./parts { Part, Pose, Step, rest }
-import ./phrase { Note, level_at, notes }
+import ./phrase { Note, Phrase, level_at, notes }
 
 // What one person has sung so far, and what was asked of them. `too_late` is the first tick of the
-// take at which it's too late to start a copy.
-pub data Progress { example: [Pose], sung: [Pose], part: Part, too_late: Int }
+// take at which it's too late to start a copy. It borrows whole phrases, since slices of them are
+// slower to search in a browser.
+pub data Progress { example: read Phrase, sung: read Phrase, part: Part, too_late: Int }
 
 // A copy of a part at some start and pace, whatever was pressed before it. Its example would have
 // begun at the tick `start` of the take, and its first note went down at `came_in`. That's later if
@@ -91,14 +92,15 @@ fn Progress.may_be_midway(self) -> Bool {
   for stretch in 50..=100 * slowest {
     invariant every tried: FreshCopy { tried.stretch >= stretch or not @is_partial_copy(tried) }
 
+    opening_rest = (first * stretch).ceil_div(100)
     for came_in in 0..@sung.size {
       invariant every tried: FreshCopy {
         tried.stretch != stretch or tried.came_in >= came_in or not @is_partial_copy(tried)
       }
 
-      if level_at(@sung, @part, came_in) == rest { continue }
-      start = came_in - (first * stretch).ceil_div(100)
+      start = came_in - opening_rest
       if start >= @too_late or (@sung.size - start) * 100 >= (last + 1) * stretch { continue }
+      if level_at(@sung, @part, came_in) == rest { continue }
       if @follows(FreshCopy { start, came_in, stretch }, last_held) { return true }
     }
   }
