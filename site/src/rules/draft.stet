@@ -1,7 +1,7 @@
 // A recording that has been tidied, and what would stop it from being a card.
 import json { Json }
 import ./parts { Part, Pose, rest, still }
-import ./phrase { Phrase, level_at, pose_at }
+import ./phrase { Phrase, has_note, level_at, pose_at, sounding }
 
 // A move that's less than this many ticks after a moment's opening joins that moment.
 const moment_ticks = 12
@@ -52,12 +52,9 @@ pub fn tidy(sung: [Pose]) -> Draft {
     tidied.push(held)
   }
 
-  first = tidied.find_where(pose => pose != still) else return Draft { phrase: [] }
-  last = tidied.find_last_where(pose => pose != still) else panic("there's a first note")
-  Draft { phrase: tidied[first..last + 1] }
+  span = sounding(tidied) else return Draft { phrase: [] }
+  Draft { phrase: tidied[span.from..span.to] }
 }
-
-pub fn Draft.has_note(self, part: Part) -> Bool { @phrase.any(pose => pose.of(part) != rest) }
 
 pub type Flaw = too_short | silent(Part) | alone(Part)
 
@@ -71,7 +68,10 @@ pub fn Draft.flaw(self) -> Flaw? {
   claim (result is none) == (is_long_enough and all_sing and all_have_company)
 
   if @phrase.size < shortest_card { return :too_short }
-  if Part.all.first_where(part => not @has_note(part)) is some(part) { return :silent(part) }
+  if Part.all.first_where(part => not has_note(@phrase, part)) is some(part) {
+    return :silent(part)
+  }
+
   if Part.all.first_where(part => not @has_company(part)) is some(part) { return :alone(part) }
   none
 }

@@ -8,7 +8,7 @@ import ./deck { Kept }
 import ./draft { Draft }
 import ./moves { cues }
 import ./parts { Part, Pose, rest }
-import ./phrase { level_at, pose_at }
+import ./phrase { has_note, level_at, pose_at }
 import ./take { Take }
 import ./verdict { Verdict, two_on_the_tick_are_on_time }
 
@@ -64,7 +64,7 @@ spec fn is_exact(example: [Pose], sung: [Pose], part: Part) -> Bool {
 }
 
 proof fn keeps_its_notes(draft: Draft, tempo: Tempo, part: Part) {
-  require draft.has_note(part)
+  require has_note(draft.phrase, part)
   claim tempo.apply(draft.phrase).any(pose => pose.of(part) != rest)
 
   prove every tick, pose in draft.phrase {

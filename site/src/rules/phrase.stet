@@ -12,6 +12,26 @@ pub fn pose_at(phrase: [Pose], tick: Int) -> Pose { phrase.get(tick) else still 
 
 pub fn level_at(phrase: [Pose], part: Part, tick: Int) -> Level { pose_at(phrase, tick).of(part) }
 
+pub fn has_note(phrase: [Pose], part: Part) -> Bool { phrase.any(pose => pose.of(part) != rest) }
+
+// The ticks from `from` until just before `to`.
+pub data Span { from: Size, to: Size }
+
+// Where the singing starts and stops. It's none if no key is ever down.
+pub fn sounding(phrase: [Pose]) -> Span? {
+  claim (result is none) == phrase.all(pose => pose == still)
+  claim if result is some(span) {
+    span.from < span.to <= phrase.size
+      and phrase[span.from] != still
+      and phrase[span.to - 1] != still
+      and (every tick, pose in phrase { pose == still or span.from <= tick < span.to })
+  }
+
+  first = try phrase.find_where(pose => pose != still)
+  last = try phrase.find_last_where(pose => pose != still)
+  Span { from: first, to: last + 1 }
+}
+
 // One key that's held from the tick `from` until just before `to`.
 pub data Note { step: Step, from: Int, to: Int }
 

@@ -21,3 +21,10 @@ test "the notes say which key is down at every tick" (phrase: Phrase, part: Part
     expect pose.of(part) == (found.first_where(note => note.from <= tick < note.to)?.step else rest)
   }
 }
+
+test "the singing runs from its first key to its last, with any rests between them" {
+  air: Pose = Trio { ..still, breath: 1 }
+  phrase = [still, air, still, air, still, still]
+  expect sounding(phrase) == Span { from: 1, to: 4 } and sounding([still, still]) is none
+  expect has_note(phrase, :breath) and not has_note(phrase, :pitch)
+}

@@ -2,7 +2,7 @@
 import ./allowances { run_up }
 import ./draft { Draft, tidy }
 import ./parts { Cast, Part, Pose, accompany, rest, still, trio }
-import ./phrase { Phrase, level_at }
+import ./phrase { Phrase, has_note, level_at, sounding }
 
 // A recording ends after this many ticks with no key down.
 const closing_silence = 60
@@ -37,7 +37,7 @@ pub fn Recording.next_pose(self, people: Pose) -> Pose {
       }
   }
 
-  trio(part => if @cast.of(part) == :page and @earlier.has_note(part) {
+  trio(part => if @cast.of(part) == :page and has_note(@earlier.phrase, part) {
     level_at(@earlier.phrase, part, @sung.size - run_up)
   } else {
     accompany(@cast, people).of(part)
@@ -66,9 +66,7 @@ pub fn Recording.is_over(self) -> Bool {
   spec is_quiet = every tick, pose in @sung { tick < @sung.size - 60 or pose == still }
   claim result == (is_out_of_time or (has_waited and is_quiet))
 
-  if @sung.find_where(pose => pose != still) is some(first) and @sung.size - first >= most_ticks {
-    return true
-  }
+  if sounding(@sung) is some(span) and @sung.size - span.from >= most_ticks { return true }
 
   @sung.size >= run_up + @least_length()
     and @sung[@sung.size - closing_silence..].all(pose => pose == still)

@@ -5,8 +5,8 @@ import ../rules/deck { DeckCard, Refusal }
 import ../rules/draft { Draft, tidy }
 import ../rules/hands { Holder }
 import ../rules/keymap { Control }
-import ../rules/parts { Cast, Part, Player, Pose, Trio, accompany, still }
-import ../rules/phrase { Phrase, pose_at, tick_ms }
+import ../rules/parts { Cast, Part, Player, Pose, Trio, accompany }
+import ../rules/phrase { Phrase, pose_at, sounding, tick_ms }
 import ../rules/recording { Recording }
 import ../rules/take { Take }
 import ../rules/verdict { Verdict }
@@ -118,9 +118,8 @@ pub fn discard() {
 // Plays the latest take back, without the silence before and after it.
 pub fn replay() {
   sung = @verdict?.attempt.sung else return
-  first = sung.find_where(held => held != still) else return
-  last = sung.find_last_where(held => held != still) else return
-  begin(:replaying(sung[..last + 1]), first - drawn_breath)
+  span = sounding(sung) else return
+  begin(:replaying(sung[..span.to]), span.from - drawn_breath)
 }
 
 pub fn stop() { @act = :resting }

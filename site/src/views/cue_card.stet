@@ -1,7 +1,7 @@
 // The card that's being played: what it asks for, its ribbons, and the buttons that run a round.
 import icons { Icon }
 import ../rules/deck { card_after }
-import ../rules/parts { still }
+import ../rules/phrase { sounding }
 import ../state/shelf
 import ../state/stage
 import ./card_dialogs
@@ -52,7 +52,7 @@ pub view CueCard() {
           <button on.click={stage.discard()}><Icon name={icons.trash}/>"Discard"</button>
         }
         <button on.click={stage.demonstrate()}><Icon name={icons.ear}/>"Listen"</button>
-        if stage.verdict is some(verdict) and verdict.attempt.sung.any(pose => pose != still) {
+        if stage.verdict is some(verdict) and sounding(verdict.attempt.sung) is not none {
           <button on.click={stage.replay()}><Icon name={icons.play}/>"Hear yours"</button>
           <button on.click={stage.choose_card(card_after(stage.card, shelf.cards))}>
             <Icon name={icons.skip_forward}/>"Next card"

@@ -2,8 +2,8 @@
 // anything, and given to the views as a percentage of a ribbon's width or height.
 import ../rules/alignment { Alignment, never_runs_backward }
 import ../rules/allowances { run_up }
-import ../rules/parts { Part, Pose, Step, still }
-import ../rules/phrase { Note, notes }
+import ../rules/parts { Part, Pose, Step }
+import ../rules/phrase { Note, notes, sounding }
 
 // The slide into place has this many steps.
 const slide_steps = 1000
@@ -40,12 +40,9 @@ pub fn Timeline.new(length: Size, sung: [Pose], alignment: Alignment, lining: F6
     slide: (eased * F64(slide_steps)).to_int_clamped(0, slide_steps),
   }
 
-  if sung.find_where(pose => pose != still) is some(tick) {
-    timeline.first = min(timeline.first, timeline.place(tick))
-  }
-
-  if sung.find_last_where(pose => pose != still) is some(tick) {
-    timeline.last = max(timeline.last, timeline.place(tick + 1) + margin)
+  if sounding(sung) is some(span) {
+    timeline.first = min(timeline.first, timeline.place(span.from))
+    timeline.last = max(timeline.last, timeline.place(span.to) + margin)
   }
 
   timeline

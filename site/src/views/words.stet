@@ -1,7 +1,7 @@
 // What the page says about a take, or a card that it won't make.
 import ../rules/deck { Refusal }
 import ../rules/parts { Part }
-import ../rules/phrase { notes }
+import ../rules/phrase { has_note }
 import ../rules/timing { Timing }
 import ../rules/verdict { Verdict, star_points }
 
@@ -49,7 +49,7 @@ fn name_those(verdict: Verdict, verb: Str, fits: fn(Timing) -> Bool) -> Text {
 }
 
 fn silent_seats(verdict: Verdict) -> List<Part> {
-  verdict.people().filter(part => notes(verdict.attempt.sung, part).is_empty())
+  verdict.people().filter(part => not has_note(verdict.attempt.sung, part))
 }
 
 fn offer_to_fill(verdict: Verdict) -> Text {
