@@ -22,7 +22,7 @@ fn key_down(event: KeyEvent) {
   // Space is the main button's key, and still works if the focus has fallen off the buttons.
   if event.key == " " and event.target_is_self {
     event.prevent_default()
-    if not event.repeat { stage.sing() }
+    if not event.repeat { stage.start_performing() }
     return
   }
 

@@ -2,7 +2,7 @@
 import json { Json }
 import unicode
 import ./cards { Card, Tempo }
-import ./draft { Draft, Flaw }
+import ./draft { Draft, Flaw, longest_draft }
 import ./phrase { Phrase }
 import ./trophies { Trophy }
 
@@ -12,9 +12,9 @@ const most_kept = 12
 pub type Name = Text where 1 <= unicode.grapheme_count(it) <= 12
 
 // A card that's been kept. Newer cards have higher numbers. What's read from the browser has to
-// meet these rules too, and no recording makes a draft of over 6 seconds.
+// meet these rules too.
 pub data Kept is Json { name: Name, draft: Draft, number: Int, trophy: Trophy }
-  where draft.flaw() is none and draft.phrase.size <= 300
+  where draft.flaw() is none and draft.phrase.size <= longest_draft
 
 // Each card is under an id of its own, so that a new one inherits nothing from an old namesake.
 pub type KeptCards = Map<Text, Kept>
@@ -51,8 +51,8 @@ pub fn is_full(kept: KeptCards) -> Bool { kept.size >= most_kept }
 pub type Refusal = flawed(Flaw) | bad_name | name_taken | full
 
 // Makes a card of a draft, to go after those that are `kept` already.
-pub fn make_card(draft: Draft, typed: Str, kept: KeptCards) -> Kept fails Refusal {
-  require draft.phrase.size <= 300
+pub fn keep_draft(draft: Draft, typed: Str, kept: KeptCards) -> Kept fails Refusal {
+  require draft.phrase.size <= longest_draft
 
   spec wanted = unicode.trim(typed)
   spec is_taken = Card.all.any(card => unicode.name_key(card.label) == unicode.name_key(wanted))

@@ -9,33 +9,37 @@ const second = tidy(phrase_of(in_unison(0, 1000)))
 // The ids are in the opposite order to the cards.
 fn keep_all(names: List<Text>) -> KeptCards {
   var kept = KeptCards()
-  for i, name in names { kept["{99 - i}"] = make_card(second, name, kept) }
+  for i, name in names { kept["{99 - i}"] = keep_draft(second, name, kept) }
   kept
 }
 
 test "a name has 1 to 12 characters, without the spaces around it" {
-  expect make_card(second, each("", "   ", "\u{a0}", "Thirteen long"), Map()) fails Refusal.bad_name
+  expect keep_draft(
+    second,
+    each("", "   ", "\u{a0}", "Thirteen long"),
+    Map(),
+  ) fails Refusal.bad_name
   for name in ["a", "Twelve  long", "<b>Hi</b>", "e\u{301}".repeat(12), "🇳🇱".repeat(12)] {
-    expect make_card(second, "  {name} ", Map()).name == name
+    expect keep_draft(second, "  {name} ", Map()).name == name
   }
 }
 
 test "a name can't be any card's label, in any case" {
   kept = keep_all(["Hmm", "Été"])
-  expect make_card(second, each(" hmm ", "UH-OH", "éTÉ"), kept) fails Refusal.name_taken
-  expect make_card(second, each("Oops", "A sigh", "Ete"), kept) succeeds
+  expect keep_draft(second, each(" hmm ", "UH-OH", "éTÉ"), kept) fails Refusal.name_taken
+  expect keep_draft(second, each("Oops", "A sigh", "Ete"), kept) succeeds
 }
 
 test "a flaw is given before a bad name, and no thirteenth card is made" {
-  expect make_card(tidy([]), "", Map()) fails Refusal.flawed(:too_short)
+  expect keep_draft(tidy([]), "", Map()) fails Refusal.flawed(:too_short)
   expect not is_full(keep_all(List.filled_by(11, i => "{i}")))
-  expect make_card(second, "More", keep_all(List.filled_by(12, i => "{i}"))) fails Refusal.full
+  expect keep_draft(second, "More", keep_all(List.filled_by(12, i => "{i}"))) fails Refusal.full
 }
 
 test "kept cards follow Sneeze, oldest first, even after one is deleted" {
   var kept = keep_all(["One", "Two", "Three", "Four"])
   _ = kept.swap_remove("99")
-  kept["50"] = make_card(second, "Five", kept)
+  kept["50"] = keep_draft(second, "Five", kept)
   deck = deal(kept)
   expect deck[8..].map(card => card.label()) == ["Sneeze", "Two", "Three", "Four", "Five"]
   expect deck.map(card => card_after(card, deck)) == deck[1..] + [DeckCard.built_in(:sigh)]
@@ -45,7 +49,7 @@ expect card_after(:built_in(:sigh), deal(Map())) == :built_in(:question)
 expect card_after(:built_in(:sneeze), deal(Map())) == :built_in(:sigh)
 
 test "a card reads back as it was saved, unless it has been damaged" {
-  card = make_card(second, "Hmm", Map())
+  card = keep_draft(second, "Hmm", Map())
   saved = json.encode(card)
   expect json.try_decode<Kept>(saved) == card
 
@@ -68,7 +72,7 @@ test "a card reads back as it was saved, unless it has been damaged" {
 test "a card with the highest number doesn't stop another from being kept" {
   var kept = keep_all(["Hmm"])
   kept["99"].number = Int.max_value()
-  expect make_card(second, "Ooh", kept) succeeds
+  expect keep_draft(second, "Ooh", kept) succeeds
 }
 
 test "a slow card is half as long again, though its notes last an odd number of ticks" {
@@ -85,7 +89,7 @@ test "whatever was recorded, a card that's kept can be sung" (
   set_time_limit(120s)
   var sung = improvise(poses)
   sung.truncate(300)
-  card = make_card(tidy(sung), "Hmm", Map()) catch _ { return }
+  card = keep_draft(tidy(sung), "Hmm", Map()) catch _ { return }
   example = DeckCard.kept("", card.name, card.draft).example(tempo)
   for part in Part.all {
     changes = List
@@ -118,7 +122,7 @@ test "three people who copy a kept card from a late start, at any pace, bring it
   set_time_limit(120s)
   var sung = improvise(poses)
   sung.truncate(300)
-  example = (make_card(tidy(sung), "Hmm", Map()) catch _ { return }).draft.phrase
+  example = (keep_draft(tidy(sung), "Hmm", Map()) catch _ { return }).draft.phrase
   start = Int(late) % (30 + example.size + 20) - 30
   late_by = Trio { breath: start, pitch: start, mouth: start }
   stretch = 50 + Int(slowness) % 151

@@ -9,6 +9,9 @@ const moment_ticks = 12
 // A card lasts at least this many ticks.
 const shortest_card = 50
 
+// A recording stops this many ticks after its first key, so no draft that it makes is longer.
+pub const longest_draft = 300
+
 pub type Draft { pub readonly phrase: Phrase }
   // It has no silence before its first note, or after its last.
   claim @phrase.first() != still and @phrase.last() != still

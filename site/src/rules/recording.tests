@@ -3,7 +3,7 @@ import ./helpers { Held, improvise, in_unison, phrase_of, three_people }
 import ./parts { Trio }
 import ./phrase { pose_at }
 
-fn record_phrase(phrase: Phrase, earlier: Draft, cast: Cast) -> Recording {
+fn record_phrase(phrase: Phrase, earlier: Draft?, cast: Cast) -> Recording {
   var recording = Recording(earlier, cast)
   while not recording.is_over() {
     recording.record_until(recording.sung.size + 1, pose_at(phrase, recording.sung.size))
@@ -13,9 +13,9 @@ fn record_phrase(phrase: Phrase, earlier: Draft, cast: Cast) -> Recording {
 }
 
 // The keys' times are from the end of the count.
-fn record(keys: List<Held>, earlier: List<Held> = [], cast: Cast = three_people) -> Recording {
+fn record(keys: List<Held>, earlier: List<Held>? = none, cast: Cast = three_people) -> Recording {
   phrase = phrase_of(keys.map(((part, step, from, to)) => (part, step, from + 600, to + 600)))
-  record_phrase(phrase, tidy(phrase_of(earlier)), cast)
+  record_phrase(phrase, earlier.map(held => tidy(phrase_of(held))), cast)
 }
 
 fn end_ms(recording: Recording) -> Int { recording.sung.size * 20 - 600 }
@@ -54,8 +54,14 @@ test "the page sings its part of the draft, and joins in with a person where tha
     == phrase_of(breath + [(:pitch, 3, 600, 2000), (:mouth, 2, 600, 2000)])
 }
 
+test "an earlier draft that has no notes is like no draft at all" {
+  cast: Cast = Trio { ..three_people, mouth: :page }
+  keys = each(List<Held>(), in_unison(0, 1000), in_unison(0, 2000))
+  expect record(keys, earlier: [], cast: cast).sung == record(keys, cast: cast).sung
+}
+
 test "the page alone records a draft just as it was" (poses: List<(Pose, u8)>) {
-  earlier = tidy(record_phrase(improvise(poses), tidy([]), three_people).sung)
+  earlier = tidy(record_phrase(improvise(poses), none, three_people).sung)
   expect earlier.phrase.size * 20 <= 6000
   expect tidy(record_phrase([], earlier, trio(_ => :page)).sung) == earlier
 }

@@ -1,7 +1,7 @@
 // The cards and the trophies that this browser has kept.
 import page
 import storage
-import ../rules/deck { DeckCard, Kept, Refusal, deal, is_full, make_card }
+import ../rules/deck { DeckCard, Kept, Refusal, deal, is_full, keep_draft }
 import ../rules/draft { Draft }
 import ../rules/trophies { Trophy }
 import ../rules/verdict { Verdict }
@@ -31,7 +31,7 @@ pub fn award(card: DeckCard, verdict: Verdict) {
 }
 
 pub fn keep(draft: Draft, name: Str) -> DeckCard fails Refusal {
-  card = make_card(draft, name, @kept.all)
+  card = keep_draft(draft, name, @kept.all)
   id = page.uuid()
   @kept.set(id, card)
   :kept(id, card.name, card.draft)

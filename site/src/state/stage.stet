@@ -2,7 +2,7 @@
 import ../rules/allowances { run_up }
 import ../rules/cards { Tempo }
 import ../rules/deck { DeckCard, Refusal }
-import ../rules/draft { Draft, tidy }
+import ../rules/draft { Draft }
 import ../rules/hands { Holder }
 import ../rules/keymap { Control }
 import ../rules/parts { Cast, Part, Player, Pose, Trio, accompany }
@@ -96,15 +96,18 @@ fn count_in(next: Act) {
   begin(next, run_up - beats_in * run_up)
 }
 
+fn start_take() { count_in(:singing(Take(@example, @cast))) }
+
+fn start_recording() { count_in(:recording(Recording(@draft, @cast))) }
+
 // What the main button does.
-pub fn sing() {
-  if @is_making { record() } else { count_in(:singing(Take(@example, @cast))) }
+pub fn start_performing() {
+  if @is_making { start_recording() } else { start_take() }
 }
 
-fn record() { count_in(:recording(Recording(@draft else tidy([]), @cast))) }
-
-pub fn make_card() {
-  if shelf.has_room { record() } else { refuse(:full) }
+// What Make a card does. The card itself comes later, if the draft is kept.
+pub fn record_new_card() {
+  if shelf.has_room { start_recording() } else { refuse(:full) }
 }
 
 pub fn refuse(reason: Refusal) { @refusal = reason }

@@ -64,7 +64,7 @@ pub view CueCard() {
         } else if stage.draft is not none {
           <button on.click={card_dialogs.ask_for_name()}><Icon name={icons.check}/>"Keep"</button>
         }
-        <button id="sing" class="primary" autofocus on.click={stage.sing()}>
+        <button id="sing" class="primary" autofocus on.click={stage.start_performing()}>
           if stage.is_performing {
             "Start over"
           } else if stage.draft is not none {

@@ -25,7 +25,7 @@ pub view Deck() {
     <nav class="deck" aria-label="Cards">
       for i, card in shelf.cards key i { <Thumbnail card={card}/> }
     </nav>
-    <button class="plain maker" on.click={stage.make_card()}>"Make a card"</button>
+    <button class="plain maker" on.click={stage.record_new_card()}>"Make a card"</button>
   </div>
 }
 
