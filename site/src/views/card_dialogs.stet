@@ -3,6 +3,7 @@ import widgets/dialog
 import ../rules/deck { Refusal }
 import ../state/shelf
 import ../state/stage
+import ./focus
 import ./words
 
 var is_naming = false
@@ -12,6 +13,11 @@ pub fn ask_for_name() {
   if stage.draft?.flaw() is some(flaw) { return stage.refuse(:flawed(flaw)) }
   stage.interrupt()
   @is_naming = true
+}
+
+fn stop_naming() {
+  @is_naming = false
+  focus.return_to_main_button()
 }
 
 pub action ask_to_delete(id: Text, name: Text) {
@@ -25,16 +31,7 @@ pub action ask_to_delete(id: Text, name: Text) {
     is_destructive: true,
   )
   if is_sure { stage.delete_card(id) }
-  close()
-}
-
-// Space needs the focus back on the main button.
-action close() {
-  restart if running
-
-  @is_naming = false
-  await next_draw()
-  Window.focus("sing")
+  focus.return_to_main_button()
 }
 
 pub view CardDialogs() {
@@ -54,10 +51,10 @@ view Naming() {
     }
 
     stage.choose_card(card)
-    close()
+    stop_naming()
   }
 
-  <dialog.Dialog aria-label="Keep this card" on.close={close()}>
+  <dialog.Dialog aria-label="Keep this card" on.close={stop_naming()}>
     <form on.submit={keep()}>
       <label>
         "Name your card"
@@ -71,7 +68,7 @@ view Naming() {
         }
       </p>
       <footer>
-        <button type="button" on.click={close()}>"Back"</button>
+        <button type="button" on.click={stop_naming()}>"Back"</button>
         <button class="primary">"Keep it"</button>
       </footer>
     </form>

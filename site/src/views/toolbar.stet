@@ -5,6 +5,7 @@ import widgets/dialog
 import ../rules/verdict { star_points }
 import ../state/speaker
 import ../state/stage
+import ./focus
 import ./key_chooser { KeyChooser }
 
 type Panel = keys | help
@@ -13,18 +14,14 @@ pub view Toolbar() {
   var open: Panel? = none
 
   // The players' keys don't reach the page from a dialog, so nothing can go on behind one.
-  fn show(panel: Panel) {
+  fn show_panel(panel: Panel) {
     stage.interrupt()
     @open = panel
   }
 
-  // The focus would go back to the toolbar, where Space would only open the dialog again.
-  action close() {
-    restart if running
-
+  fn hide_panel() {
     @open = none
-    await next_draw()
-    Window.focus("sing")
+    focus.return_to_main_button()
   }
 
   <div class="row toolbar">
@@ -33,12 +30,12 @@ pub view Toolbar() {
       icon={if speaker.is_muted { icons.volume_x } else { icons.volume_2 }}
       on.click={speaker.toggle_mute()}
     />
-    <Tool label="Change keys" icon={icons.keyboard} on.click={show(:keys)}/>
-    <Tool label="How to play" icon={icons.circle_question_mark} on.click={show(:help)}/>
+    <Tool label="Change keys" icon={icons.keyboard} on.click={show_panel(:keys)}/>
+    <Tool label="How to play" icon={icons.circle_question_mark} on.click={show_panel(:help)}/>
   </div>
   match @open {
-    some(:keys) => <KeyChooser on.close={close()}/>
-    some(:help) => <Help on.close={close()}/>
+    some(:keys) => <KeyChooser on.close={hide_panel()}/>
+    some(:help) => <Help on.close={hide_panel()}/>
     none => {}
   }
 }
