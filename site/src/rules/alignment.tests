@@ -1,5 +1,5 @@
 import ./cards { Card }
-import ./helpers { imitate, on_time, sing }
+import ./helpers { imitate, on_time, sigh, sing }
 import ./parts { Trio, still, trio }
 
 fn align_with(card: Card, late: Trio<Int> = on_time, stretch: Int = 100) -> Alignment {
@@ -30,12 +30,11 @@ test "if all three differ, the middle player sets the time" (card: Card) {
 }
 
 test "if one seat is silent, the other two share the blame" {
-  example = Card.sigh.example(:natural)
-  copy_of_it = imitate(example, Trio { breath: 0, pitch: 10, mouth: 1000 })
-  expect align(example, sing(example, copy_of_it).sung) == Alignment { start: 35, stretch: 100 }
+  copy_of_it = imitate(sigh, Trio { breath: 0, pitch: 10, mouth: 1000 })
+  expect align(sigh, sing(sigh, copy_of_it).sung) == Alignment { start: 35, stretch: 100 }
 }
 
 test "silence lines up as it was counted in" {
-  expect align(Card.sigh.example(:natural), List.filled(200, still)) == as_counted
+  expect align(sigh, List.filled(200, still)) == as_counted
   expect align([], []) == as_counted
 }

@@ -1,7 +1,6 @@
 import ./draft { tidy }
-import ./helpers { imitate, improvise, in_unison, phrase_of, sing }
+import ./helpers { changes, imitate, improvise, in_unison, phrase_of, sing, three_people }
 import ./parts { Cast, Part, Pose, Trio }
-import ./phrase { level_at }
 import ./verdict { Verdict }
 
 const second = tidy(phrase_of(in_unison(0, 1000)))
@@ -92,17 +91,15 @@ test "whatever was recorded, a card that's kept can be sung" (
   card = keep_draft(tidy(sung), "Hmm", Map()) catch _ { return }
   example = DeckCard.kept("", card.name, card.draft).example(tempo)
   for part in Part.all {
-    changes = List
-      .filled_by(example.size + 1, tick => tick)
-      .filter(tick => level_at(example, part, tick) != level_at(example, part, tick - 1))
-    expect changes.size >= 2
-    for i in 1..changes.size { expect (changes[i] - changes[i - 1]) * 20 >= 240 }
+    moves = changes(example, part)
+    expect moves.size >= 2
+    for i in 1..moves.size { expect (moves[i] - moves[i - 1]) * 20 >= 240 }
   }
 
-  alone = Verdict(sing(example, imitate(example)))
-  expect alone.total() == 300 and Part.all.all(part => alone.timing(part) == :on_time)
+  unaided = Verdict(sing(example, imitate(example)))
+  expect unaided.total() == 300 and Part.all.all(part => unaided.timing(part) == :on_time)
 
-  var cast: Cast = Trio { breath: :person, pitch: :person, mouth: :person }
+  var cast: Cast = three_people
   cast.of(seat) = :page
   helped = Verdict(sing(example, imitate(example), cast))
   expect helped.total() == 200

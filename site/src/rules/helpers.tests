@@ -1,13 +1,21 @@
 // Ways to write phrases and takes for the tests.
 import random
 import ./allowances { run_up }
+import ./cards { Card }
 import ./draft { tidy }
-import ./parts { Cast, Part, Pose, Step, Trio, still, trio }
+import ./parts { Cast, Part, Player, Pose, Step, Trio, still, trio }
 import ./phrase { Phrase, level_at, pose_at }
 import ./take { Take }
 
+pub const sigh = Card.sigh.example(:natural)
+
 pub const three_people: Cast = Trio { breath: :person, pitch: :person, mouth: :person }
 pub const on_time: Trio<Int> = Trio { breath: 0, pitch: 0, mouth: 0 }
+
+// One person has this seat, and the page has the other two.
+pub fn alone(part: Part) -> Cast {
+  trio(seat => if seat == part { Player.person } else { Player.page })
+}
 
 // Sings `phrase` from the start of the run-up, and then lets go until the take is over.
 pub fn sing(example: Phrase, phrase: Phrase, cast: Cast = three_people) -> Take {
@@ -28,6 +36,32 @@ pub fn imitate(example: Phrase, late: Trio<Int> = on_time, stretch: Int = 100) -
       part => level_at(example, part, ((tick - run_up - late.of(part)) * 100).floor_div(stretch))
     ),
   )
+}
+
+// All three move together, with the right keys in the right order. Each pose of `example` lasts for
+// its percentage of the right time, and then they lift every key for its gap, which is in ticks.
+pub fn in_rhythm(example: Phrase, percents: [Int], gaps: [Int] = []) -> Phrase {
+  var sung = List<Pose>(), beat = 0, from = 0
+  for tick, pose in example {
+    if example.get(tick + 1) == pose { continue }
+    sung += List.filled((tick + 1 - from) * percents[beat] / 100, pose)
+    if not gaps.is_empty() { sung += List.filled(gaps[beat], still) }
+    (beat, from) = (beat + 1, tick + 1)
+  }
+
+  sung
+}
+
+// The tick at which the last key comes up.
+pub fn last_key_up(phrase: [Pose]) -> Int {
+  (phrase.find_last_where(pose => pose != still) else -1) + 1
+}
+
+// The ticks at which a part's level changes.
+pub fn changes(phrase: [Pose], part: Part) -> List<Int> {
+  List
+    .filled_by(phrase.size + 1, tick => tick)
+    .filter(tick => level_at(phrase, part, tick) != level_at(phrase, part, tick - 1))
 }
 
 // A part's key, and the milliseconds at which it goes down and comes up.

@@ -1,5 +1,5 @@
 import ./draft { tidy }
-import ./helpers { Held, improvise, in_unison, phrase_of, three_people }
+import ./helpers { Held, alone, improvise, in_unison, phrase_of, three_people }
 import ./parts { Trio }
 import ./phrase { pose_at }
 
@@ -46,10 +46,9 @@ test "the page's keys count toward the end too" {
 }
 
 test "the page sings its part of the draft, and joins in with a person where that has no notes" {
-  cast: Cast = Trio { breath: :page, pitch: :person, mouth: :page }
   breath: List<Held> = [(:breath, 1, 0, 600), (:breath, 3, 600, 1400)]
   keys: List<Held> = [(:pitch, 3, 600, 2000), (:breath, 2, 0, 2400), (:mouth, 1, 0, 2400)]
-  recording = record(keys, earlier: breath + [(:pitch, 1, 0, 1400)], cast: cast)
+  recording = record(keys, earlier: breath + [(:pitch, 1, 0, 1400)], cast: alone(:pitch))
   expect tidy(recording.sung).phrase
     == phrase_of(breath + [(:pitch, 3, 600, 2000), (:mouth, 2, 600, 2000)])
 }

@@ -1,10 +1,12 @@
 import ./cards { Card, Tempo }
 import ./draft { tidy }
-import ./helpers { drawn_card, imitate, improvise, phrase_of, sing, three_people }
+import ./helpers {
+  alone, drawn_card, imitate, improvise, in_rhythm, last_key_up, phrase_of, sigh, sing,
+  three_people,
+}
 import ./parts { Player, Step, Trio, trio }
 import ./phrase { Note, notes }
 
-const sigh = Card.sigh.example(:natural)
 const sneeze = Card.sneeze.example(:natural)
 const everything: Pose = Trio { breath: 3, pitch: 3, mouth: 3 }
 
@@ -58,8 +60,7 @@ test "a late start is never cut short, at any pace" {
   for stretch in [50, 100, 170, 200] {
     for late in [-run_up, 1, 25, 60, example.size + 19] {
       phrase = imitate(example, trio(_ => late), stretch)
-      last_key = phrase.find_last_where(pose => pose != still) else panic("nothing was sung")
-      expect sing(example, phrase).sung.size >= last_key + 1 + 40
+      expect sing(example, phrase).sung.size >= last_key_up(phrase) + 40
     }
   }
 }
@@ -71,9 +72,8 @@ test "two people who start late at half speed are heard out, whoever has the thi
   for player in Player.all {
     cast = trio(part => if part == third { player } else { Player.person })
     phrase = imitate(example, trio(part => if part == third { 10_000 } else { 90 }), stretch: 200)
-    last_key = phrase.find_last_where(pose => pose != still) else panic("nothing was sung")
     silence = if player == :page { 40 } else { silence_after(card, :natural) }
-    expect sing(example, phrase, cast).sung.size == last_key + 1 + silence
+    expect sing(example, phrase, cast).sung.size == last_key_up(phrase) + silence
   }
 }
 
@@ -86,8 +86,7 @@ test "a tap on the count, or a key that's held before it, isn't taken for the st
 
 test "someone whose part comes in later isn't taken to have started late" {
   gasp = Card.gasp.example(:natural)
-  cast: Cast = Trio { breath: :page, pitch: :person, mouth: :page }
-  expect sing(gasp, imitate(gasp), cast).sung.size == 30 + 108 + 40
+  expect sing(gasp, imitate(gasp), alone(:pitch)).sung.size == 30 + 108 + 40
 }
 
 // The sneeze lasts 136 ticks, and Pitch rests for 40 of them.
@@ -113,8 +112,7 @@ test "an event from the past records nothing" {
 }
 
 fn is_heard_out(example: Phrase, phrase: Phrase) -> Bool {
-  last_key = phrase.find_last_where(pose => pose != still) else panic("nothing was sung")
-  sing(example, phrase).sung.size > last_key + 1
+  sing(example, phrase).sung.size > last_key_up(phrase)
 }
 
 test "three people who start again after a false start are heard out" {
@@ -190,11 +188,8 @@ fn made_up(poses: [(Pose, u8, Bool)]) -> Phrase? {
   if draft.flaw() is none { draft.phrase } else { none }
 }
 
-fn last_key_up(phrase: [Pose]) -> Int {
-  (phrase.find_last_where(pose => pose != still) else -1) + 1
-}
-
-// A plain version of when a take ends if nobody finishes, which is how every take once ended.
+// A plain version of when a take ends if nobody finishes: after the longer wait, or at the upper
+// limit.
 fn unfinished_end(example: Phrase, phrase: Phrase, cast: Cast) -> Int {
   var needed = 40
   for part in Part.all {
@@ -251,10 +246,6 @@ test "whoever copies a kept card is heard out, even after singing it once alread
 }
 
 // The page has the other seats, so this person alone decides when the take ends.
-fn alone(part: Part) -> Cast {
-  trio(seat => if seat == part { Player.person } else { Player.page })
-}
-
 fn is_part_heard_out(example: Phrase, phrase: Phrase, part: Part) -> Bool {
   notes(sing(example, phrase, alone(part)).sung, part) == notes(phrase, part)
 }
@@ -276,19 +267,6 @@ test "whoever copies a part is heard out, whatever they pressed right up to its 
   }
 }
 
-// The right keys in the right order. Each pose lasts from half as long as it should to twice as
-// long.
-fn roughly(example: Phrase, lengths: [u8; 7]) -> Phrase {
-  var sung = List<Pose>(), beat = 0, from = 0
-  for tick, pose in example {
-    if example.get(tick + 1) == pose { continue }
-    sung += List.filled((tick + 1 - from) * (200 - Int(lengths[beat]) % 151) / 100, pose)
-    (beat, from) = (beat + 1, tick + 1)
-  }
-
-  sung
-}
-
 test "the right keys are heard out in any rhythm, after a false start that keeps off the last one" (
   seed: u64,
   fumbles: List<(Pose, u8)>,
@@ -296,7 +274,9 @@ test "the right keys are heard out in any rhythm, after a false start that keeps
 ) {
   set_time_limit(120s)
   example = drawn_card(seed)
-  copied = roughly(example, lengths)
+
+  // Each pose lasts from half as long as it should to twice as long.
+  copied = in_rhythm(example, lengths.map(length => 200 - Int(length) % 151))
   for part in Part.all {
     last_key = notes(example, part).last()?.step
     first = copied.find_where(pose => pose.of(part) != rest) else panic("every part has a note")

@@ -1,11 +1,12 @@
 import ./alignment { as_counted }
 import ./allowances { Stretch }
 import ./cards { Card, Tempo }
-import ./helpers { Held, drawn_card, imitate, on_time, phrase_of, sing, three_people }
+import ./helpers {
+  Held, alone, changes, drawn_card, imitate, in_rhythm, on_time, phrase_of, sigh, sing,
+  three_people,
+}
 import ./parts { Cast, Level, Pose, Step, steps, still }
 import ./phrase { Note, Phrase, level_at, notes }
-
-const sigh = Card.sigh.example(:natural)
 
 fn all_points(verdict: Verdict) -> List<Int> { Part.all.map(part => Int(verdict.points(part))) }
 
@@ -40,8 +41,7 @@ test "the page sings perfectly, and earns nothing" (cast: Cast) {
 
 test "someone who plays alone is measured against the page's time" (card: Card, part: Part) {
   example = card.example(:natural)
-  cast = trio(seat => if seat == part { Player.person } else { Player.page })
-  verdict = Verdict(sing(example, imitate(example, trio(_ => 10)), cast))
+  verdict = Verdict(sing(example, imitate(example, trio(_ => 10)), alone(part)))
   expect verdict.timing(part) == :lagged(200)
 }
 
@@ -131,10 +131,7 @@ test "a take with slips in it gets the plain rule's points, and one mark for eac
 
     // The example has a cue wherever its level changes.
     Ribbon { answers: given, missed, .. } = verdict.ribbons.of(part)
-    changes = List
-      .filled_by(example.size + 1, tick => tick)
-      .filter(tick => level_at(example, part, tick) != level_at(example, part, tick - 1))
-    expect (given.map(answer => answer.asked.tick) + missed).sorted() == changes
+    expect (given.map(answer => answer.asked.tick) + missed).sorted() == changes(example, part)
 
     // No move answers two cues.
     expect Set.of(given.map(answer => (answer.asked.gesture, answer.tick))).size == given.size
@@ -180,18 +177,18 @@ test "the right keys in the right order each answer their own cue, however they'
   for card in Card.all {
     example = card.example(:natural)
     for part in Part.all {
-      var sung = List<Pose>(), changes = List<Int>()
+      var sung = List<Pose>(), moved_at = List<Int>()
       for tick, pose in example + [still] {
         if pose.of(part) != level_at(example, part, tick - 1) {
-          sung += List.filled(delays[changes.size], sung.last() else still)
-          changes.push(sung.size)
+          sung += List.filled(delays[moved_at.size], sung.last() else still)
+          moved_at.push(sung.size)
         }
 
         sung.push(pose)
       }
 
       given = answers(cues(example, sung, part), as_counted)
-      expect given.map(answer => answer.tick) == changes
+      expect given.map(answer => answer.tick) == moved_at
     }
   }
 }
@@ -232,15 +229,11 @@ test "the page meets every cue on the tick, whatever the people beside it do" (
 // All three move together. Each beat lasts from a tenth as long as it should to twice as long, and
 // then they lift every key for a gap that's too short to end the take.
 fn sing_as_one(example: Phrase, lengths: [u8], gaps: [u8]) -> Take {
-  var sung = List.filled(run_up, still), beat = 0, from = 0
-  for tick, pose in example {
-    if example.get(tick + 1) == pose { continue }
-    sung += List.filled((tick + 1 - from) * (10 + Int(lengths[beat]) % 191) / 100, pose)
-    sung += List.filled(gaps[beat] % 40, still)
-    (beat, from) = (beat + 1, tick + 1)
-  }
-
-  sing(example, sung)
+  percents = lengths.map(length => 10 + Int(length) % 191)
+  sing(
+    example,
+    List.filled(run_up, still) + in_rhythm(example, percents, gaps.map(gap => Int(gap) % 40)),
+  )
 }
 
 test "three people who move as one are on time, in any rhythm" (
