@@ -1,6 +1,6 @@
 import ./draft { tidy }
-import ./helpers { changes, imitate, improvise, in_unison, phrase_of, sing, three_people }
-import ./parts { Cast, Part, Pose, Trio }
+import ./helpers { Sketch, changes, drawn_cards, imitate, in_unison, phrase_of, sing, three_people }
+import ./parts { Cast, Part, Trio }
 import ./verdict { Verdict }
 
 const second = tidy(phrase_of(in_unison(0, 1000)))
@@ -81,49 +81,48 @@ test "a slow card is half as long again, though its notes last an odd number of 
 }
 
 test "whatever was recorded, a card that's kept can be sung" (
-  poses: List<(Pose, u8)>,
+  sketch: Sketch,
   tempo: Tempo,
   seat: Part,
 ) {
   set_time_limit(120s)
-  var sung = improvise(poses)
-  sung.truncate(300)
-  card = keep_draft(tidy(sung), "Hmm", Map()) catch _ { return }
-  example = DeckCard.kept("", card.name, card.draft).example(tempo)
-  for part in Part.all {
-    moves = changes(example, part)
-    expect moves.size >= 2
-    for i in 1..moves.size { expect (moves[i] - moves[i - 1]) * 20 >= 240 }
-  }
+  for phrase in drawn_cards(sketch) {
+    card = keep_draft(tidy(phrase), "Hmm", Map())
+    example = DeckCard.kept("", card.name, card.draft).example(tempo)
+    for part in Part.all {
+      moves = changes(example, part)
+      expect moves.size >= 2
+      for i in 1..moves.size { expect (moves[i] - moves[i - 1]) * 20 >= 240 }
+    }
 
-  unaided = Verdict(sing(example, imitate(example)))
-  expect unaided.total() == 300 and Part.all.all(part => unaided.timing(part) == :on_time)
+    unaided = Verdict(sing(example, imitate(example)))
+    expect unaided.total() == 300 and Part.all.all(part => unaided.timing(part) == :on_time)
 
-  var cast: Cast = three_people
-  cast.of(seat) = :page
-  helped = Verdict(sing(example, imitate(example), cast))
-  expect helped.total() == 200
-  for part in Part.all {
-    expect helped.ribbons.of(part).missed.is_empty()
-    expect helped.ribbons.of(part).answers.all(answer => answer.late_ms == 0)
+    var cast: Cast = three_people
+    cast.of(seat) = :page
+    helped = Verdict(sing(example, imitate(example), cast))
+    expect helped.total() == 200
+    for part in Part.all {
+      expect helped.ribbons.of(part).missed.is_empty()
+      expect helped.ribbons.of(part).answers.all(answer => answer.late_ms == 0)
+    }
   }
 }
 
 // The alignment tries paces that are 2% apart, and leans toward the card's own. So a copy that's
 // much faster than a kept card can lose a few points, though never a star.
 test "three people who copy a kept card from a late start, at any pace, bring it alive" (
-  poses: List<(Pose, u8)>,
+  sketch: Sketch,
   slowness: u8,
   late: u8,
 ) {
   set_time_limit(120s)
-  var sung = improvise(poses)
-  sung.truncate(300)
-  example = (keep_draft(tidy(sung), "Hmm", Map()) catch _ { return }).draft.phrase
-  start = Int(late) % (30 + example.size + 20) - 30
-  late_by = Trio { breath: start, pitch: start, mouth: start }
-  stretch = 50 + Int(slowness) % 151
-  verdict = Verdict(sing(example, imitate(example, late_by, stretch)))
-  expect verdict.is_alive() and Part.all.all(part => verdict.timing(part) == :on_time)
-  if stretch >= 100 { expect verdict.total() == 300 }
+  for example in drawn_cards(sketch) {
+    start = Int(late) % (30 + example.size + 20) - 30
+    late_by = Trio { breath: start, pitch: start, mouth: start }
+    stretch = 50 + Int(slowness) % 151
+    verdict = Verdict(sing(example, imitate(example, late_by, stretch)))
+    expect verdict.is_alive() and Part.all.all(part => verdict.timing(part) == :on_time)
+    if stretch >= 100 { expect verdict.total() == 300 }
+  }
 }

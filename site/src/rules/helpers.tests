@@ -84,9 +84,33 @@ pub fn improvise(poses: [(Pose, u8)]) -> Phrase {
   poses.flat_map(((pose, ticks)) => List.filled(ticks % 31, pose))
 }
 
-// A card that could be kept. Each part has up to four notes, anywhere among a few moments, so one
-// part is often over before another begins. The ticks between moments are drawn too.
-pub fn drawn_card(seed: u64) -> Phrase {
+// A test takes one of these as a parameter, to draw cards from.
+pub data Sketch { seed: u64, poses: List<(Pose, u8, Bool)> = [] }
+
+// Cards that could be kept, of three kinds: one with staggered parts, one with long rests, and one
+// that's as messy as a real recording. The last two are left out if they have a flaw.
+pub fn drawn_cards(sketch: Sketch) -> List<Phrase> {
+  messy = improvise(sketch.poses.map(((pose, ticks, _)) => (pose, ticks)))
+  [staggered(sketch.seed)] + [with_long_rests(sketch.poses), messy].filter_map(as_card)
+}
+
+fn as_card(sung: Phrase) -> Phrase? {
+  draft = tidy(sung.first_items(300))
+  if draft.flaw() is none { draft.phrase } else { none }
+}
+
+// The poses that aren't sung are rests of up to 2.5 seconds.
+fn with_long_rests(poses: [(Pose, u8, Bool)]) -> Phrase {
+  poses.flat_map(((pose, ticks, is_sung)) => if is_sung {
+    List.filled(12 + ticks % 31, pose)
+  } else {
+    List.filled(ticks / 2, still)
+  })
+}
+
+// Each part has up to four notes, anywhere among a few moments, so one part is often over before
+// another begins. The ticks between moments are drawn too.
+fn staggered(seed: u64) -> Phrase {
   var rng = random.new(seed)
   loop {
     var moments: List<Int> = [0]
@@ -100,7 +124,6 @@ pub fn drawn_card(seed: u64) -> Phrase {
       }
     }
 
-    draft = tidy(phrase_of(keys))
-    if draft.flaw() is none { return draft.phrase }
+    if as_card(phrase_of(keys)) is some(card) { return card }
   }
 }

@@ -1,7 +1,6 @@
 import ./cards { Card, Tempo }
-import ./draft { tidy }
 import ./helpers {
-  alone, drawn_card, imitate, improvise, in_rhythm, last_key_up, phrase_of, sigh, sing,
+  Sketch, alone, drawn_cards, imitate, improvise, in_rhythm, last_key_up, phrase_of, sigh, sing,
   three_people,
 }
 import ./parts { Player, Step, Trio, trio }
@@ -175,19 +174,6 @@ test "people who start afresh are heard out, though they clip their first note" 
   expect sing(twice, phrase).sung.size == 30 + 150 + 230 + 40
 }
 
-// A card that could have been recorded. The poses that aren't sung are rests of up to 2.5 seconds.
-fn made_up(poses: [(Pose, u8, Bool)]) -> Phrase? {
-  var sung = poses.flat_map(((pose, ticks, is_sung)) => if is_sung {
-    List.filled(12 + ticks % 31, pose)
-  } else {
-    List.filled(ticks / 2, still)
-  })
-
-  sung.truncate(300)
-  draft = tidy(sung)
-  if draft.flaw() is none { draft.phrase } else { none }
-}
-
 // A plain version of when a take ends if nobody finishes: after the longer wait, or at the upper
 // limit.
 fn unfinished_end(example: Phrase, phrase: Phrase, cast: Cast) -> Int {
@@ -212,37 +198,40 @@ fn unfinished_end(example: Phrase, phrase: Phrase, cast: Cast) -> Int {
 }
 
 test "a take ends after the longer wait, or sooner and just 0.8 seconds after a key" (
-  poses: List<(Pose, u8, Bool)>,
+  sketch: Sketch,
   cast: Cast,
   before: List<(Pose, u8)>,
   after: List<(Pose, u8)>,
   slowness: u8,
 ) {
   set_time_limit(120s)
-  example = made_up(poses) else return
-  copied = imitate(example, stretch: 50 + Int(slowness) % 151)
-  phrase = improvise(before) + copied[..last_key_up(copied)] + improvise(after)
-  sung = sing(example, phrase, cast).sung
-  expect sung.size <= unfinished_end(example, phrase, cast)
-  if sung.size < unfinished_end(example, phrase, cast) {
-    expect sung.size == max(30 + example.size + 20, last_key_up(sung) + 40)
-    for part in Part.all.filter(seat => cast.of(seat) == :person) {
-      expect notes(sung, part).any(note => note.step == notes(example, part).last()?.step)
+  for example in drawn_cards(sketch) {
+    copied = imitate(example, stretch: 50 + Int(slowness) % 151)
+    phrase = improvise(before) + copied[..last_key_up(copied)] + improvise(after)
+    sung = sing(example, phrase, cast).sung
+    expect sung.size <= unfinished_end(example, phrase, cast)
+    if sung.size < unfinished_end(example, phrase, cast) {
+      expect sung.size == max(30 + example.size + 20, last_key_up(sung) + 40)
+      for part in Part.all.filter(seat => cast.of(seat) == :person) {
+        expect notes(sung, part).any(note => note.step == notes(example, part).last()?.step)
+      }
     }
   }
 }
 
 test "whoever copies a kept card is heard out, even after singing it once already" (
-  poses: List<(Pose, u8, Bool)>,
+  sketch: Sketch,
   tempo: Tempo,
   slowness: u8,
   late: u8,
 ) {
   set_time_limit(120s)
-  example = tempo.apply(made_up(poses) else return)
-  start = run_up + example.size + 19 - Int(late) % (example.size + 20)
-  copied = imitate(example, stretch: 200 - Int(slowness) % 151)[run_up..]
-  expect is_heard_out(example, imitate(example, stretch: 50)[..start] + copied)
+  for card in drawn_cards(sketch) {
+    example = tempo.apply(card)
+    start = run_up + example.size + 19 - Int(late) % (example.size + 20)
+    copied = imitate(example, stretch: 200 - Int(slowness) % 151)[run_up..]
+    expect is_heard_out(example, imitate(example, stretch: 50)[..start] + copied)
+  }
 }
 
 // The page has the other seats, so this person alone decides when the take ends.
@@ -251,62 +240,65 @@ fn is_part_heard_out(example: Phrase, phrase: Phrase, part: Part) -> Bool {
 }
 
 test "whoever copies a part is heard out, whatever they pressed right up to its first note" (
-  seed: u64,
+  sketch: Sketch,
   fumbles: List<(Pose, u8)>,
   slowness: u8,
   early: u8,
 ) {
   set_time_limit(120s)
-  example = drawn_card(seed)
-  copied = imitate(example, stretch: 200 - Int(slowness) % 151)
-  came_in = run_up + example.size + 19 - Int(early) % (run_up + example.size + 20)
-  before = (List.filled(came_in, still) + improvise(fumbles)).last_items(came_in)
-  for part in Part.all {
-    first = copied.find_where(pose => pose.of(part) != rest) else panic("every part has a note")
-    expect is_part_heard_out(example, before + copied[first..], part)
+  for example in drawn_cards(sketch) {
+    copied = imitate(example, stretch: 200 - Int(slowness) % 151)
+    came_in = run_up + example.size + 19 - Int(early) % (run_up + example.size + 20)
+    before = (List.filled(came_in, still) + improvise(fumbles)).last_items(came_in)
+    for part in Part.all {
+      first = copied.find_where(pose => pose.of(part) != rest) else panic("every part has a note")
+      expect is_part_heard_out(example, before + copied[first..], part)
+    }
   }
 }
 
 test "the right keys are heard out in any rhythm, after a false start that keeps off the last one" (
-  seed: u64,
+  sketch: Sketch,
   fumbles: List<(Pose, u8)>,
-  lengths: [u8; 7],
+  lengths: [u8; 25],
 ) {
   set_time_limit(120s)
-  example = drawn_card(seed)
-
-  // Each pose lasts from half as long as it should to twice as long.
-  copied = in_rhythm(example, lengths.map(length => 200 - Int(length) % 151))
-  for part in Part.all {
-    last_key = notes(example, part).last()?.step
-    first = copied.find_where(pose => pose.of(part) != rest) else panic("every part has a note")
-    before = improvise(fumbles)
-      .first_items(run_up + example.size + 19)
-      .map(pose => if pose.of(part) == last_key { still } else { pose })
-    expect is_part_heard_out(example, before + copied[first..], part)
+  for example in drawn_cards(sketch) {
+    // Each pose lasts from half as long as it should to twice as long.
+    copied = in_rhythm(example, lengths.map(length => 200 - Int(length) % 151))
+    for part in Part.all {
+      last_key = notes(example, part).last()?.step
+      first = copied.find_where(pose => pose.of(part) != rest) else panic("every part has a note")
+      before = improvise(fumbles)
+        .first_items(run_up + example.size + 19)
+        .map(pose => if pose.of(part) == last_key { still } else { pose })
+      expect is_part_heard_out(example, before + copied[first..], part)
+    }
   }
 }
 
 test "a kept card that ends on new keys ends 0.8 seconds after any copy, with a wrong key or not" (
-  poses: List<(Pose, u8, Bool)>,
+  sketch: Sketch,
   slowness: u8,
   late: u8,
   slip: (Part, u8, Step),
 ) {
   set_time_limit(120s)
-  middle: Phrase = (made_up(poses) else return).map(pose => trio(part => min(2, pose.of(part))))
-  example = middle.first_items(280) + List.filled(20, everything)
-  var slipped = copy example
-  (part, index, step) = slip
-  asked = notes(example, part)
-  if asked.size > 1 and step != 3 {
-    note = asked[Int(index) % (asked.size - 1)]
-    for tick in note.from..note.to { slipped[tick].of(part) = step }
-  }
+  for card in drawn_cards(sketch) {
+    middle: Phrase = card.map(pose => trio(part => min(2, pose.of(part))))
+    example = middle.first_items(280) + List.filled(20, everything)
+    var slipped = copy example
+    (part, index, step) = slip
+    asked = notes(example, part)
+    if asked.size > 1 and step != 3 {
+      note = asked[Int(index) % (asked.size - 1)]
+      for tick in note.from..note.to { slipped[tick].of(part) = step }
+    }
 
-  start = Int(late) % (example.size + 20)
-  phrase = imitate(slipped, trio(_ => start), 50 + Int(slowness) % 151)
-  expect sing(example, phrase).sung.size == max(30 + example.size + 20, last_key_up(phrase) + 40)
+    start = Int(late) % (example.size + 20)
+    phrase = imitate(slipped, trio(_ => start), 50 + Int(slowness) % 151)
+    expect sing(example, phrase).sung.size == max(30 + example.size + 20, last_key_up(phrase) + 40)
+  }
 }
 
 test "a copy of any of the nine but Gasp ends 0.8 seconds after it, however late or slow" {

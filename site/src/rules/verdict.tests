@@ -2,7 +2,7 @@ import ./alignment { as_counted }
 import ./allowances { Stretch }
 import ./cards { Card, Tempo }
 import ./helpers {
-  Held, alone, changes, drawn_card, imitate, in_rhythm, on_time, phrase_of, sigh, sing,
+  Held, Sketch, alone, changes, drawn_cards, imitate, in_rhythm, on_time, phrase_of, sigh, sing,
   three_people,
 }
 import ./parts { Cast, Level, Pose, Step, steps, still }
@@ -95,9 +95,9 @@ data Slip { part: Part, level: Level, from: u8, ticks: u8 }
 
 fn with_slips(take phrase: Phrase, slips: [Slip]) -> Phrase {
   for slip in slips {
-    for tick in Int(slip.from)..Int(slip.from) + slip.ticks % 40 {
-      phrase[tick].of(slip.part) = slip.level
-    }
+    to = Int(slip.from) + slip.ticks % 40
+    phrase += List.filled(max(0, to - phrase.size), still)
+    for tick in Int(slip.from)..to { phrase[tick].of(slip.part) = slip.level }
   }
 
   phrase
@@ -356,7 +356,7 @@ fn is_blameless(verdict: Verdict, part: Part) -> Bool {
 
 test "two who copy any card at its pace get 100 and are on time, whatever the third does" (
   card: Card?,
-  seed: u64,
+  sketch: Sketch,
   tempo: Tempo,
   late: u8?,
   odd_late: u8,
@@ -364,22 +364,29 @@ test "two who copy any card at its pace get 100 and are on time, whatever the th
   slips: List<Slip>,
 ) {
   set_time_limit(120s)
-  example = tempo.apply(card?.example(:natural) else drawn_card(seed))
-  start = Int(late else 0) % 50
-  odd_start = start + (Int(odd_late) + 45) % 60 - 30
-  for odd_one in Part.all {
-    phrase = two_against_one(example, odd_one, start, 100, odd_start, odd_stretch else 100)
-    own_slips = slips.map(slip => Slip { ..slip, part: odd_one })
-    verdict = Verdict(sing(example, with_slips(phrase, own_slips)))
-    expect verdict.alignment == Alignment { start: run_up + start, stretch: 100 }
-    expect Part.all.all(part => part == odd_one or is_blameless(verdict, part))
+  cards: List<Phrase> = if card is some(known) {
+    [known.example(:natural)]
+  } else {
+    drawn_cards(sketch)
+  }
+
+  for example in cards.map(phrase => tempo.apply(phrase)) {
+    start = Int(late else 0) % 50
+    odd_start = start + (Int(odd_late) + 45) % 60 - 30
+    for odd_one in Part.all {
+      phrase = two_against_one(example, odd_one, start, 100, odd_start, odd_stretch else 100)
+      own_slips = slips.map(slip => Slip { ..slip, part: odd_one })
+      verdict = Verdict(sing(example, with_slips(phrase, own_slips)))
+      expect verdict.alignment == Alignment { start: run_up + start, stretch: 100 }
+      expect Part.all.all(part => part == odd_one or is_blameless(verdict, part))
+    }
   }
 }
 
 test "two who share another pace are on time, though the third is 300 ms behind" {
   set_time_limit(120s)
   for seed in 0..30 {
-    (example, odd_one) = (drawn_card(u64(seed)), Part.all[seed % 3])
+    (example, odd_one) = (drawn_cards(Sketch { seed: u64(seed) })[0], Part.all[seed % 3])
     stretch = 55 + 5 * seed
     verdict = Verdict(sing(example, two_against_one(example, odd_one, 10, stretch, 25, stretch)))
     expect Part.all.all(part => part == odd_one or verdict.timing(part) == :on_time)
@@ -420,19 +427,20 @@ test "any one wrong key on the nine costs points and is missed, and nobody led o
 }
 
 test "a wrong key within 60 ms is only missed on any card, beside the page or not" (
-  seed: u64,
+  sketch: Sketch,
   part: Part,
   others: Cast,
   index: u8,
   late: u8,
 ) {
   set_time_limit(120s)
-  example = drawn_card(seed)
-  cast = trio(seat => if seat == part { Player.person } else { others.of(seat) })
-  asked = notes(example, part)
-  note = asked[Int(index) % asked.size]
-  for step in steps.filter(other => other != note.step) {
-    expect_only_missed(example, part, note, step, (Int(late) + 3) % 7 - 3, cast)
+  for example in drawn_cards(sketch) {
+    cast = trio(seat => if seat == part { Player.person } else { others.of(seat) })
+    asked = notes(example, part)
+    note = asked[Int(index) % asked.size]
+    for step in steps.filter(other => other != note.step) {
+      expect_only_missed(example, part, note, step, (Int(late) + 3) % 7 - 3, cast)
+    }
   }
 }
 
