@@ -1,11 +1,12 @@
-// Ways to write phrases and takes for the tests.
+// Ways for the tests to write phrases, cards and takes, and to read them back.
 import random
 import ./allowances { run_up }
 import ./cards { Card }
 import ./draft { tidy }
-import ./parts { Cast, Part, Player, Pose, Step, Trio, still, trio }
+import ./parts { Cast, Level, Part, Player, Pose, Step, Trio, still, trio }
 import ./phrase { Phrase, level_at, pose_at }
 import ./take { Take }
+import ./verdict { Verdict }
 
 pub const sigh = Card.sigh.example(:natural)
 
@@ -126,4 +127,21 @@ fn staggered(seed: u64) -> Phrase {
 
     if as_card(phrase_of(keys)) is some(card) { return card }
   }
+}
+
+// One player holds a level, from a tick of the take and for some ticks, in place of the right one.
+pub data Mistake { part: Part, level: Level, from: u8, ticks: u8 }
+
+pub fn with_mistakes(take phrase: Phrase, mistakes: [Mistake]) -> Phrase {
+  for mistake in mistakes {
+    to = Int(mistake.from) + mistake.ticks % 40
+    phrase += List.filled(max(0, to - phrase.size), still)
+    for tick in Int(mistake.from)..to { phrase[tick].of(mistake.part) = mistake.level }
+  }
+
+  phrase
+}
+
+pub fn points_by_part(verdict: Verdict) -> List<Int> {
+  Part.all.map(part => Int(verdict.points(part)))
 }
