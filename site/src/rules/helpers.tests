@@ -9,6 +9,12 @@ import ./take { Take }
 import ./verdict { Verdict }
 
 pub const sigh = Card.sigh.example(:natural)
+pub const sneeze = Card.sneeze.example(:natural)
+
+// All three hold a key for 0.6 seconds, and the same one again after a rest of 3.4.
+pub const same_note_twice = phrase_of(in_unison(0, 600) + in_unison(4000, 4600))
+
+pub const everything: Pose = Trio { breath: 3, pitch: 3, mouth: 3 }
 
 pub const three_people: Cast = Trio { breath: :person, pitch: :person, mouth: :person }
 pub const on_time: Trio<Int> = Trio { breath: 0, pitch: 0, mouth: 0 }
@@ -55,7 +61,7 @@ pub fn in_rhythm(example: Phrase, percents: [Int], gaps: [Int] = []) -> Phrase {
 
 // The tick at which the last key comes up.
 pub fn last_key_up(phrase: [Pose]) -> Int {
-  (phrase.find_last_where(pose => pose != still) else -1) + 1
+  (phrase.find_last_where(pose => pose != still) else panic("nothing was sung")) + 1
 }
 
 // The ticks at which a part's level changes.
