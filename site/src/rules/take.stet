@@ -71,7 +71,13 @@ pub fn Take.is_over(self) -> Bool {
   }
 
   spec have_all_finished = every part: Part {
-    @cast.of(part) == :page or @progress(part, run_up + @example.size + 20).has_finished()
+    @cast.of(part) == :page
+      or Progress {
+        example: @example,
+        sung: @sung,
+        part,
+        too_late: run_up + @example.size + 20,
+      }.has_finished()
   }
 
   claim if result { has_waited }
